@@ -1,0 +1,67 @@
+// Where each question stands on a given day, and which ones to review.
+import time { Date }
+import ./ladder { Ladder, Level }
+import ./questions { Answer, Label, Question }
+
+// Why a question is on the review list.
+pub type Reason = never_answered | answer_changed | overdue(days: Size)
+
+pub data Standing { question: Label, topic: Label, level: Level, due: Reason? }
+
+// Answers to other questions are ignored.
+pub fn standing(ladder: Ladder, question: Question, answers: [Answer], today: Date) -> Standing {
+  claim result.question == question.id and result.topic == question.topic
+  claim result.level <= ladder.top()
+  claim result.level <= answers.count(given => question.counts(given, today))
+
+  // A changed question is due on level 0 until it's answered again, however well it was known.
+  claim every change in question.changes {
+    if change.on <= today and answers.all(given => given.on < change.on) {
+      result.level == 0 and result.due is not none
+    }
+  }
+
+  recall = ladder.replay(question.attempts(answers, today))
+  due: Reason? = if recall is :placed(_, _) {
+    ladder.days_overdue(recall, today.day_number()).map(days => Reason.overdue(days))
+  } else if answers.any(given => given.question == question.id and given.on <= today) {
+    :answer_changed
+  } else {
+    :never_answered
+  }
+
+  level = ladder.level(recall, today.day_number())
+  Standing { question: question.id, topic: question.topic, level, due }
+}
+
+pub fn replay(ladder: Ladder, bank: [Question], answers: [Answer], today: Date) -> List<Standing> {
+  spec in_use = bank.filter(question => question.is_in_use(today))
+
+  // Each question in use has one standing, on a level of the ladder. A retired one has none.
+  claim result.size == in_use.size
+  claim every i, question in in_use {
+    result[i].question == question.id
+      and result[i].topic == question.topic
+      and result[i].level <= ladder.top()
+  }
+
+  // Only its own answers decide a standing, so those to a retired question reach none.
+  claim every i, question in in_use {
+    result[i]
+      == standing(ladder, question, answers.filter(given => given.question == question.id), today)
+  }
+
+  by_question = answers.group_by(given => given.question)
+  bank.filter(question => question.is_in_use(today)).map(question => {
+    standing(ladder, question, by_question.get(question.id) else [], today)
+  })
+}
+
+// Lists the weakest first, and on each level the most overdue.
+pub fn review_list(standings: [Standing]) -> List<Standing> {
+  claim is_permutation(result, standings.filter(each => each.due is not none))
+
+  standings.filter(each => each.due is not none).sorted_by(each => {
+    (each.level, if each.due is some(:overdue(days)) { -days } else { 0 })
+  })
+}

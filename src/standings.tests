@@ -1,0 +1,45 @@
+import ./helpers { day }
+import ./questions { Change }
+
+const rungs = Ladder { interval_days: [1, 2, 5], fade_days: 10 }
+
+fn question(take id: Label) -> Question { Question { id, topic: "signs", answer: "A" } }
+
+fn chose(on: Int, take id: Label, take choice: Label) -> Answer {
+  Answer { on: day(on), question: id, choice }
+}
+
+fn on_day_six() -> List<Standing> {
+  bank = [
+    question("resting"),
+    question("due"),
+    question("late"),
+    question("new"),
+    Question { ..question("changed"), changes: [Change { on: day(5), answer: "B" }] },
+    Question { ..question("retired"), retired_on: day(6) },
+    question("missed"),
+  ]
+  answers = [
+    chose(3, "resting", "A"),
+    chose(1, "resting", "A"),
+    chose(4, "due", "A"),
+    chose(1, "late", "A"),
+    chose(7, "new", "A"),
+    chose(4, "changed", "A"),
+    chose(1, "retired", "B"),
+    chose(4, "missed", "B"),
+  ]
+  replay(rungs, bank, answers, day(6))
+}
+
+test "each question in use has a level" {
+  expect on_day_six().map(each => "{each.question} {each.level}")
+    == ["resting 2", "due 1", "late 1", "new 0", "changed 0", "missed 0"]
+}
+
+test "the review list has the weakest first, and then the most overdue" {
+  review = review_list(on_day_six())
+  expect review.map(each => each.question) == ["missed", "new", "changed", "late", "due"]
+  expect review.filter_map(each => each.due)
+    == [:overdue(1), :never_answered, :answer_changed, :overdue(3), :overdue(0)]
+}
