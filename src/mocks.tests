@@ -1,0 +1,27 @@
+import ./helpers { day }
+
+fn sat(on: Int, score: u32) -> Mock { Mock { on: day(on), score, out_of: 50 } }
+fn run_of(mocks: [Mock]) -> Int { current_run(mocks, 86, day(10)) }
+
+test "the pass mark itself passes, and nothing is rounded up to it" {
+  expect sat(1, 43).passes(86)
+  expect not sat(1, 42).passes(86)
+  expect not Mock { on: day(1), score: 859, out_of: 1000 }.passes(86)
+}
+
+test "a failure ends the run" {
+  expect run_of([]) == 0
+  expect run_of([sat(1, 50), sat(2, 50)]) == 2
+  expect run_of([sat(1, 50), sat(2, 50), sat(3, 42)]) == 0
+  expect run_of([sat(1, 50), sat(2, 0), sat(3, 43)]) == 1
+}
+
+test "mocks are taken by date, and ties in the order given" {
+  expect run_of([sat(3, 0), sat(1, 50), sat(2, 50)]) == 0
+  expect run_of([sat(1, 50), sat(1, 0)]) == 0
+  expect run_of([sat(1, 0), sat(1, 50)]) == 1
+}
+
+test "a mock from the future neither adds to the run nor ends it" {
+  expect run_of([sat(10, 50), sat(each(11, 900_000), each(0, 50))]) == 1
+}
