@@ -1,0 +1,52 @@
+// How well each topic is known.
+import json { Json }
+import ./ladder { Level }
+import ./mocks { Percent }
+import ./standings { Standing }
+
+// A topic is current when at least `percent` of its questions are on `level` or higher.
+pub data Mastery is Json { level: Level, percent: Percent }
+  where level >= 1, "the level must be at least 1, since unanswered questions are on level 0"
+
+pub data Topic {
+  name: Text,
+  questions: Size,
+  by_level: List<Size>,  // How many questions are on each level, from level 0 up.
+  mastered: Size,
+  needed: Size,  // How many have to be mastered.
+  is_current: Bool,
+}
+
+pub spec fn is_current(name: Str, all: [Standing], mastery: Mastery) -> Bool {
+  own = all.filter(each => each.topic == name)
+  own.size > 0
+    and own.count(each => each.level >= mastery.level) * 100 >= own.size * mastery.percent
+}
+
+pub fn summarize(name: Str, all: [Standing], top: Level, mastery: Mastery) -> Topic {
+  claim result.name == name and result.is_current == is_current(name, all, mastery)
+  claim result.questions == all.count(each => each.topic == name)
+
+  // Each question is counted on exactly one level.
+  claim if all.all(each => each.level <= top) { result.by_level.sum() == result.questions }
+
+  // No rounding makes a topic current when none of it is known.
+  claim if result.is_current {
+    all.any(each => each.topic == name and each.level >= mastery.level)
+  }
+
+  own = all.filter(each => each.topic == name)
+  var by_level = List.filled(top + 1, Size(0))
+  for each in own { by_level[each.level] += 1 }
+
+  mastered = own.count(each => each.level >= mastery.level)
+  needed = (own.size * mastery.percent).ceil_div(100)
+  Topic {
+    name,
+    questions: own.size,
+    by_level,
+    mastered,
+    needed,
+    is_current: own.size > 0 and mastered >= needed,
+  }
+}
