@@ -1,0 +1,73 @@
+// All that the instructor supplies, checked as a whole.
+import json { Json }
+import ./ladder { Ladder }
+import ./mocks { Percent }
+import ./questions { Label, Question }
+import ./topics { Mastery }
+
+pub data Requirements is Json {
+  topics: List<Label>,
+  mock_run: Size,  // How many of the latest mocks have to be passes.
+  mock_pass_percent: Percent,
+}
+
+pub type Course {
+  pub readonly ladder: Ladder,
+  pub readonly mastery: Mastery,
+  pub readonly booking: Requirements,
+  pub readonly questions: List<Question>,
+}
+  // No question is listed twice.
+  claim every j in 0..@questions.size {
+    every i in 0..j { @questions[i].id != @questions[j].id }
+  }
+
+pub type Problem = repeated_question(id: Text) | mastery_above_top(top: Int)
+
+pub Problem is Shown {
+  fn text(self) -> Text {
+    match self {
+      :repeated_question(id) => "question {id} is listed twice"
+      :mastery_above_top(top) => "the mastery level is above the ladder's top level, {top}"
+    }
+  }
+}
+
+pub fn Course.new(
+  take ladder: Ladder,
+  mastery: Mastery,
+  take booking: Requirements,
+  take questions: List<Question>,
+) -> Course {
+  if mastery.level > ladder.top() { fail Problem.mastery_above_top(ladder.top()) }
+  if repeated_id(questions) is some(id) { fail Problem.repeated_question(id) }
+  Course { ladder, mastery, booking, questions }
+}
+
+fn repeated_id(bank: [Question]) -> Text? {
+  claim if result is none {
+    every j in 0..bank.size {
+      every i in 0..j { bank[i].id != bank[j].id }
+    }
+  }
+
+  var seen = Set<Text>()
+  for question in bank {
+    if not seen.add(question.id) { return question.id }
+  }
+
+  none
+}
+
+data CourseFile is Json {
+  ladder: Ladder,
+  mastery: Mastery,
+  booking: Requirements,
+  questions: List<Question>,
+}
+
+pub fn Course.from_json(source: [u8]) -> Course {
+  // This is strict so that a misspelled "retired_on" or "changes" can't go unnoticed.
+  file = json.decode_strict<CourseFile>(source)
+  Course.new(file.ladder, file.mastery, file.booking, file.questions)
+}

@@ -1,0 +1,37 @@
+const valid = `{"ladder": {"interval_days": [1, 3], "fade_days": 7},`
+  + `"mastery": {"level": 1, "percent": 80},`
+  + `"booking": {"topics": ["signs"], "mock_run": 2, "mock_pass_percent": 86},`
+  + `"questions": [{"id": "q1", "topic": "signs", "answer": "A", "retired_on": "2027-01-09"},`
+  + `{"id": "q2", "topic": "signs", "answer": "B", "changes":`
+  + `[{"on": "2027-01-01", "answer": "C"}, {"on": "2027-01-02", "answer": "D"}]}]}`
+
+// Why the course is refused once `right` is replaced by `wrong`.
+fn refusal(right: Str, wrong: Str) -> Text {
+  _ = Course.from_json(valid.replace(right, wrong)) catch e { return "{e}" }
+  "accepted"
+}
+
+test "a course is read from JSON" {
+  course = Course.from_json(valid)
+  expect course.booking == Requirements { topics: ["signs"], mock_run: 2, mock_pass_percent: 86 }
+  expect course.questions.map(question => question.changes.size) == [0, 2]
+}
+
+test "a course that contradicts itself is refused" {
+  expect refusal("q2", "q1") == "question q1 is listed twice"
+  expect refusal(`"level": 1`, `"level": 2`)
+    == "the mastery level is above the ladder's top level, 1"
+}
+
+test "a bad value is refused, with its place" {
+  expect refusal("[1, 3]", "[0, 3]") == `"ladder.interval_days[0]": must be at least one day`
+  expect refusal("[1, 3]", "[1]")
+    == `"ladder.interval_days": needs an interval for level 0 and for level 1`
+  expect refusal(`"level": 1`, `"level": 0`).starts_with(`"mastery": the level must be at least 1`)
+  expect refusal("80", each("0", "101")) == `"mastery.percent": must be 1 to 100`
+  expect refusal(`"B"`, each(`""`, `"B "`))
+    == `"questions[1].answer": can't be empty, or begin or end with a space`
+  expect refusal("01-02", "01-01")
+    == `"questions[1].changes": must be on different dates, oldest first`
+  expect refusal("retired_on", "retired").contains("retired isn't allowed here")
+}
