@@ -44,6 +44,8 @@ pub fn Course.new(
   Course { ladder, mastery, booking, questions }
 }
 
+pub fn Course.requires(self, topic: Str) -> Bool { @booking.topics.any(name => name == topic) }
+
 fn repeated_id(bank: [Question]) -> Text? {
   claim if result is none {
     every j in 0..bank.size {

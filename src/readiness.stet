@@ -1,0 +1,93 @@
+// The library's entry point: `assess` says whether a student may book the theory test.
+import json { Json }
+import time { Date }
+import ./course { Course }
+import ./mocks { Mock }
+import ./questions { Answer, Label }
+import ./standings { Standing }
+import ./topics { Topic }
+
+// The dates may be in any order, but entries of the same day go in the order that they happened.
+pub data Student is Json { answers: List<Answer>, mocks: List<Mock> }
+
+pub data Report {
+  may_book: Bool,
+  topics: List<Topic>,  // The required ones first.
+  mock_run: Size,
+  standings: List<Standing>,
+  review: List<Standing>,
+}
+
+pub data UnknownQuestion { id: Text, on: Date }
+
+pub UnknownQuestion is Shown {
+  fn text(self) -> Text { "question {@id}, answered on {@on}, isn't in the course" }
+}
+
+pub fn Student.from_json(source: [u8]) -> Student { json.decode_strict<Student>(source) }
+
+pub fn assess(course: Course, student: Student, today: Date) -> Report {
+  claim succeeds
+    == student.answers.all(given => course.questions.any(each => each.id == given.question))
+
+  // Booking opens exactly when every required topic is current and the run of mocks is long enough.
+  claim if succeeds {
+    result.standings == standings.replay(course.ladder, course.questions, student.answers, today)
+      and result.mock_run
+        == mocks.current_run(student.mocks, course.booking.mock_pass_percent, today)
+  }
+
+  claim if succeeds {
+    result.may_book
+      == (result.mock_run >= course.booking.mock_run and every name in course.booking.topics {
+        topics.is_current(name, result.standings, course.mastery)
+      })
+  }
+
+  // Nobody pays for the test without having practised a question in use from each required topic.
+  claim if succeeds and result.may_book {
+    every name in course.booking.topics {
+      any question in course.questions {
+        question.topic == name
+          and question.is_in_use(today)
+          and student.answers.any(given => question.counts(given, today))
+      }
+    }
+  }
+
+  // Skipping such an answer could hide a wrong one behind a mistyped id.
+  if first_unknown(course, student.answers) is some(unknown) { fail unknown }
+
+  all = standings.replay(course.ladder, course.questions, student.answers, today)
+  summaries = topic_names(course, all).map(name => {
+    topics.summarize(name, all, course.ladder.top(), course.mastery)
+  })
+
+  mock_run = mocks.current_run(student.mocks, course.booking.mock_pass_percent, today)
+  may_book = mock_run >= course.booking.mock_run
+    and summaries.all(topic => topic.is_current or not course.requires(topic.name))
+
+  Report {
+    may_book,
+    topics: summaries,
+    mock_run,
+    review: standings.review_list(all),
+    standings: all,
+  }
+}
+
+fn first_unknown(course: Course, answers: [Answer]) -> UnknownQuestion? {
+  claim (result is none)
+    == answers.all(given => course.questions.any(each => each.id == given.question))
+
+  ids = Set.of(course.questions.map(each => each.id))
+  stray = try answers.first_where(given => not ids.has(given.question))
+  UnknownQuestion { id: stray.question, on: stray.on }
+}
+
+// A required topic is listed even if it has no questions, so that it keeps booking closed.
+fn topic_names(course: Course, all: [Standing]) -> List<Label> {
+  claim every name in course.booking.topics { result.has(name) }
+
+  Set.of(course.booking.topics + all.map(each => each.topic)).keys()
+}

@@ -1,0 +1,62 @@
+import ./course { Requirements }
+import ./helpers { day }
+import ./ladder { Ladder }
+import ./questions { Change, Label, Question }
+import ./topics { Mastery }
+
+fn school(take bank: List<Question>, take required: List<Label> = ["signs"]) -> Course {
+  Course.new(
+    Ladder { interval_days: [1, 2, 5], fade_days: 3 },
+    Mastery { level: 2, percent: 100 },
+    Requirements { topics: required, mock_run: 2, mock_pass_percent: 86 },
+    bank,
+  )
+}
+
+fn sign(take id: Label) -> Question { Question { id, topic: "signs", answer: "A" } }
+
+// By day 4, has "stop" on level 2 and has passed two mocks.
+fn diligent() -> Student {
+  Student {
+    answers: [1, 3].map(on => Answer { on: day(on), question: "stop", choice: "A" }),
+    mocks: [2, 4].map(on => Mock { on: day(on), score: 43, out_of: 50 }),
+  }
+}
+
+fn open_days(course: Course, student: Student) -> List<Int> {
+  List.filled_by(20, on => Int(on)).filter(on => assess(course, student, day(on)).may_book)
+}
+
+test "booking opens with the last mock of the run, and closes when a topic fades" {
+  expect open_days(school([sign("stop")]), diligent()) == [4, 5, 6, 7, 8, 9, 10]
+}
+
+test "a failed mock closes booking" {
+  var student = diligent()
+  student.mocks.push(Mock { on: day(6), score: 42, out_of: 50 })
+  expect open_days(school([sign("stop")]), student) == [4, 5]
+}
+
+test "a changed answer closes booking" {
+  changed = Question { ..sign("stop"), changes: [Change { on: day(6), answer: "B" }] }
+  expect open_days(school([changed]), diligent()) == [4, 5]
+}
+
+test "a retired question neither holds a student back nor carries them" {
+  unlearned = Question { ..sign("tram"), retired_on: day(9) }
+  expect open_days(school([sign("stop"), unlearned]), diligent()) == [9, 10]
+  learned = Question { ..sign("stop"), retired_on: day(6) }
+  expect open_days(school([learned]), diligent()) == [4, 5]
+}
+
+test "only required topics decide, and one with no questions keeps booking closed" {
+  bank: List<Question> = [Question { ..sign("hitch"), topic: "towing" }, sign("stop")]
+  report = assess(school(bank), diligent(), day(4))
+  expect report.may_book
+  expect report.topics.map(topic => topic.name) == ["signs", "towing"]
+  expect open_days(school(bank, ["signs", each("towing", "sings")]), diligent()).is_empty()
+}
+
+test "an answer to a question that the course lacks is refused" {
+  expect assess(school([sign("tram")]), diligent(), day(4)) fails UnknownQuestion { id: "stop", .. }
+}
