@@ -1,0 +1,71 @@
+// The report as the command prints it.
+import printf
+import time { Date }
+import unicode
+import ./course { Course }
+import ./readiness { Report }
+import ./standings { Reason, Standing }
+import ./topics { Topic }
+
+pub fn render(course: Course, report: Report, today: Date) -> Text {
+  [
+    verdict(course, report, today),
+    topic_table(course, report.topics),
+    review_table(report.review),
+  ].join("\n")
+}
+
+fn verdict(course: Course, report: Report, today: Date) -> Text {
+  var text = "Booking is {if report.may_book { "open" } else { "closed" }} on {today}.\n"
+  text.add("- Mocks passed in a row: {report.mock_run} (needs {course.booking.mock_run})\n")
+  for topic in report.topics {
+    if topic.is_current or not course.requires(topic.name) { continue }
+    text.add("- {printf.replace_control_chars(topic.name)}: {status(topic)}\n")
+  }
+
+  text
+}
+
+fn status(topic: Topic) -> Text {
+  if topic.is_current { return "current" }
+  if topic.questions == 0 { return "no questions in use" }
+  "{topic.needed - topic.mastered} more to master"
+}
+
+fn topic_table(course: Course, summaries: [Topic]) -> Text {
+  var rows: List<List<Text>> = [
+    ["Topic", "Required", "Mastered", "Levels 0-{course.ladder.top()}", "Status"],
+  ]
+  for topic in summaries {
+    rows.push([
+      topic.name,
+      if course.requires(topic.name) { "yes" } else { "no" },
+      "{topic.mastered} of {topic.questions}",
+      topic.by_level.map(count => "{count}").join(" "),
+      status(topic),
+    ])
+  }
+
+  unicode.format_table(rows, [])
+}
+
+fn review_table(review: [Standing]) -> Text {
+  if review.is_empty() { return "Nothing to review.\n" }
+
+  var rows: List<List<Text>> = [["To review", "Topic", "Level", "Why"]]
+  for each in review {
+    reason = each.due else panic("only questions that are due are reviewed")
+    rows.push([each.question, each.topic, "{each.level}", explain(reason)])
+  }
+
+  unicode.format_table(rows, [])
+}
+
+fn explain(reason: Reason) -> Text {
+  match reason {
+    :never_answered => "never answered"
+    :answer_changed => "answer changed"
+    :overdue(0) => "due today"
+    :overdue(days) => "{days.with_noun("day", "days")} overdue"
+  }
+}
