@@ -25,6 +25,7 @@ test "the report says what keeps booking closed, and what to review" with scenar
     Booking is closed on 2027-01-07.
     - Mocks passed in a row: 1 (needs 2)
     - signs: 1 more to master
+    Answers and mocks with a later date, not counted: 3
 
     Topic         Required  Mastered  Levels 0-3  Status
     signs         yes       1 of 2    1 0 1 0     1 more to master

@@ -23,6 +23,10 @@ fn verdict(course: Course, report: Report, today: Date) -> Text {
     text.add("- {printf.replace_control_chars(topic.name)}: {status(topic)}\n")
   }
 
+  if report.dated_later > 0 {
+    text.add("Answers and mocks with a later date, not counted: {report.dated_later}\n")
+  }
+
   text
 }
 

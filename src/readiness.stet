@@ -16,6 +16,8 @@ pub data Report {
   mock_run: Size,
   standings: List<Standing>,
   review: List<Standing>,
+  // How many answers and mocks were left out for their date. A mistyped year could hide a failure.
+  dated_later: Int,
 }
 
 pub data UnknownQuestion { id: Text, on: Date }
@@ -73,6 +75,7 @@ pub fn assess(course: Course, student: Student, today: Date) -> Report {
     mock_run,
     review: standings.review_list(all),
     standings: all,
+    dated_later: count_later(course, student, today),
   }
 }
 
@@ -83,6 +86,12 @@ fn first_unknown(course: Course, answers: [Answer]) -> UnknownQuestion? {
   ids = Set.of(course.questions.map(each => each.id))
   stray = try answers.first_where(given => not ids.has(given.question))
   UnknownQuestion { id: stray.question, on: stray.on }
+}
+
+fn count_later(course: Course, student: Student, today: Date) -> Int {
+  in_use = Set.of(course.questions.filter(each => each.is_in_use(today)).map(each => each.id))
+  student.answers.count(given => given.on > today and in_use.has(given.question))
+    + student.mocks.count(mock => mock.on > today)
 }
 
 // A required topic is listed even if it has no questions, so that it keeps booking closed.
