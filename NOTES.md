@@ -18,3 +18,18 @@
 4. Retired questions count for nothing.
 5. A neglected question fades, and stays on the review list until it is answered.
 6. Once a question's answer has changed, nothing that the student answered before then counts.
+
+## Other rules
+- Choices match whatever their ASCII case. Ids and topics match exactly. None of them may be empty,
+  or begin or end with a space.
+- An answer to a question that the course lacks is refused, so retire a question instead of deleting it.
+- An unknown field, a repeated question id and a mastery level of 0 or above the top are refused.
+- A question's changes are listed oldest first, on different dates. Each one resets it, even if it
+  keeps the same letter, since that option may have been reworded.
+- An answer given on the day of a change is marked against the new answer.
+- A question has no starting date, so one that's added counts in reports on earlier days too.
+- Answers and mocks dated after the report's day are left out, and the report says how many.
+- Several mocks on one day each count. Nothing is rounded up to a pass mark or a mastery percentage.
+- A course may require no topics, or a run of no mocks.
+- The review list has every due question, required or not: lowest level first, then most overdue,
+  then in the course's order.
