@@ -2,33 +2,49 @@
 import ./course { Course, Requirements }
 import ./helpers { day }
 import ./ladder { Ladder }
-import ./mocks { Mock }
+import ./mocks { Mock, Percent }
 import ./questions { Answer, Change, Question }
 import ./readiness { Report, Student }
-import ./topics { Mastery }
+import ./standings { Reason, Standing }
+import ./topics { Mastery, Topic }
 
 // The world is small, so that answers, changes and mocks often fall on the same day.
 type Day = Int where 1 <= it <= 16
 type Span = Int where 1 <= it <= 4
-type Score = Int where 0 <= it <= 4
+type Spans = List<Span> where 2 <= it.size <= 4
+type Few = Int where 0 <= it <= 3
 type Choice = a | b
+type Subject = signs | towing | parking  // Parking has no questions.
 
-table Id | topic: Str {
-  stop   | "signs"
-  yield  | "signs"
-  tram   | "signs"
-  hitch  | "towing"
+table Id | topic: Subject {
+  hitch  | :towing
+  stop   | :signs
+  yield  | :signs
+  load   | :towing
+  tram   | :signs
 }
 
 data Reply { on: Day, id: Id, choice: Choice }
+data Sitting { on: Day, score: Few }  // The score is out of 3.
 
 data World {
-  intervals: [Span; 4],
+  intervals: Spans,
   fade_days: Span,
+  mastery_level: Span,
+  mastery_percent: Percent,
+  required: List<Subject>,
+  run_needed: Few,
+  pass_percent: Percent,
   changes: List<Reply>,
   retirements: List<(Id, Day)>,
   replies: List<Reply>,
-  scores: List<(Day, Score)>,
+  sittings: List<Sitting>,
+}
+
+fn World.top(self) -> Size { @intervals.size - 1 }
+
+fn World.mastery(self) -> Mastery {
+  Mastery { level: min(@mastery_level, @top()), percent: @mastery_percent }
 }
 
 fn World.change(self, id: Id, on: Int) -> Choice? {
@@ -43,10 +59,12 @@ fn World.in_use(self, today: Int) -> List<Id> {
   Id.all.filter(id => not (@retired_on(id) is some(on) and on <= today))
 }
 
-// Returns the question's level, and whether it's due.
-fn World.live(self, id: Id, today: Int) -> (Int, Bool) {
+fn World.live(self, id: Id, today: Int) -> Standing {
   var level = 0, rest = 0, neglected = 0, right = Choice.a
+  var due: Reason? = :never_answered
   for on in 1..=today {
+    if due is some(:overdue(days)) { due = :overdue(days + 1) }
+    if rest == 1 { due = :overdue(0) }
     if rest > 0 { rest -= 1 } else { neglected += 1 }
     if neglected == @fade_days {
       level = max(level - 1, 0)
@@ -57,30 +75,84 @@ fn World.live(self, id: Id, today: Int) -> (Int, Bool) {
       right = choice
       level = 0
       rest = 0
+      if due != :never_answered { due = :answer_changed }
     }
 
     for reply in @replies {
       if reply.id != id or reply.on != on or (reply.choice == right and rest > 0) { continue }
-      level = if reply.choice == right { min(level + 1, 3) } else { 0 }
+      level = if reply.choice == right { min(level + 1, @top()) } else { 0 }
       rest = @intervals[level]
       neglected = 0
+      due = none
     }
   }
 
-  (level, rest == 0)
+  Standing { question: id.name, topic: id.topic.name, level, due }
 }
 
-fn World.mock_run(self, today: Int) -> Int {
+fn World.mock_run(self, today: Int) -> Size {
   var run = 0
   for on in 1..=today {
-    for (sat_on, score) in @scores {
-      if sat_on == on {
-        run = if score >= 1 { run + 1 } else { 0 }
+    for sitting in @sittings {
+      if sitting.on == on {
+        run = if sitting.score * 100 / 3 >= @pass_percent { run + 1 } else { 0 }
       }
     }
   }
 
   run
+}
+
+fn World.topic(self, subject: Subject, all: [Standing]) -> Topic {
+  levels = all.filter(each => each.topic == subject.name).map(each => each.level)
+  mastered = levels.count(level => level >= @mastery().level)
+  var needed = 0
+  while needed * 100 < levels.size * @mastery_percent { needed += 1 }
+
+  Topic {
+    name: subject.name,
+    questions: levels.size,
+    by_level: List.filled_by(@intervals.size, level => levels.count(each => each == level)),
+    mastered,
+    needed,
+    is_current: mastered >= max(needed, 1),
+  }
+}
+
+fn days_late(standing: Standing) -> Int? {
+  if (try standing.due) is :overdue(days) { days } else { 0 }
+}
+
+fn in_review_order(all: [Standing], today: Int) -> List<Standing> {
+  var review = List<Standing>()
+  for level in 0..4 {
+    for days in reverse 0..=today {
+      for each in all {
+        if each.level == level and days_late(each) == days { review.push(each) }
+      }
+    }
+  }
+
+  review
+}
+
+fn World.report(self, today: Int) -> Report {
+  in_use = @in_use(today)
+  all = in_use.map(id => @live(id, today))
+  var subjects = List<Subject>()
+  for subject in @required { _ = subjects.push_unique(subject) }
+  for id in in_use { _ = subjects.push_unique(id.topic) }
+
+  Report {
+    may_book: @mock_run(today) >= @run_needed
+      and @required.all(subject => @topic(subject, all).is_current),
+    topics: subjects.map(subject => @topic(subject, all)),
+    mock_run: @mock_run(today),
+    review: in_review_order(all, today),
+    standings: all,
+    dated_later: @replies.count(reply => reply.on > today and in_use.has(reply.id))
+      + @sittings.count(sitting => sitting.on > today),
+  }
 }
 
 fn World.question(self, id: Id) -> Question {
@@ -91,7 +163,7 @@ fn World.question(self, id: Id) -> Question {
 
   Question {
     id: id.name,
-    topic: id.topic,
+    topic: id.topic.name,
     answer: "a",
     changes,
     retired_on: @retired_on(id).map(on => day(on)),
@@ -102,47 +174,48 @@ fn World.question(self, id: Id) -> Question {
 fn World.assess(self, ids: [Id], today: Int) -> Report {
   school = Course.new(
     Ladder { interval_days: @intervals.map(days => days), fade_days: @fade_days },
-    Mastery { level: 1, percent: 50 },
-    Requirements { topics: ["signs"], mock_run: 1, mock_pass_percent: 25 },
+    @mastery(),
+    Requirements {
+      topics: @required.map(subject => subject.name),
+      mock_run: @run_needed,
+      mock_pass_percent: @pass_percent,
+    },
     ids.map(id => @question(id)),
   )
   answers = @replies.filter(reply => ids.has(reply.id)).map(reply => {
     Answer { on: day(reply.on), question: reply.id.name, choice: reply.choice.name }
   })
 
-  sat = @scores.map(((on, score)) => Mock { on: day(on), score: u32(score), out_of: 4 })
+  sat = @sittings.map(each => Mock { on: day(each.on), score: u32(each.score), out_of: 3 })
   readiness.assess(school, Student { answers, mocks: sat }, day(today))
 }
 
-test "levels, reviews and booking match the model on every day" (
+fn World.expect_every_report(self) {
+  for today in 0..=32 { expect @assess(Id.all, today) == @report(today) }
+}
+
+test "the whole report matches the model on every day" (world: World) {
+  world.expect_every_report()
+}
+
+// Random replies seldom reach the upper levels or open booking, so this adds steady practice.
+test "a diligent student's report matches the model on every day" (
   drawn: World,
-  practice: [Bool; 16],
+  skipped: [Id?; 16],
 ) {
-  // Random replies seldom reach the upper levels, so one question gets steady practice too.
-  var world = copy drawn
-  for at, did_practise in practice {
-    if did_practise {
-      world.replies.push(Reply { on: at + 1, id: :stop, choice: :a })
+  var world = World {
+    ..drawn,
+    changes: drawn.changes.first_items(1),
+    retirements: drawn.retirements.first_items(1),
+  }
+
+  for at, left_out in skipped {
+    for id in Id.all {
+      if left_out != id { world.replies.push(Reply { on: at + 1, id, choice: :a }) }
     }
   }
 
-  for today in 0..=32 {
-    report = world.assess(Id.all, today)
-    in_use = world.in_use(today)
-    expect report.standings.map(each => "{each.question} {each.level}")
-      == in_use.map(id => "{id.name} {world.live(id, today).0}")
-    expect report.review.map(each => "{each.question}").sorted()
-      == in_use.filter(id => world.live(id, today).1).map(id => "{id.name}").sorted()
-
-    levels = in_use.filter(id => id.topic == "signs").map(id => world.live(id, today).0)
-    for level in 0..4 {
-      expect report.topics[0].by_level[level] == levels.count(each => each == level)
-    }
-
-    is_current = levels.size > 0 and levels.count(level => level >= 1) * 2 >= levels.size
-    expect report.mock_run == world.mock_run(today)
-    expect report.may_book == (is_current and world.mock_run(today) >= 1)
-  }
+  world.expect_every_report()
 }
 
 test "the report is the same as if the retired questions had never existed" (
