@@ -27,16 +27,30 @@ pub fn Ladder.days_overdue(self, recall: Recall, today: DayNumber) -> Size? {
   require @holds(recall)
 
   claim (result is none) == (recall is :placed(level, day) and today < day + @interval_days[level])
+  claim if result is some(days) and recall is :placed(level, day) {
+    today == day + @interval_days[level] + days
+  }
 
   :placed(level, day) = recall else return 0
   if today - day < @interval_days[level] { return none }
   today - day - @interval_days[level]
 }
 
+// What's left of a level, this many days after the answer that put a question there.
+pub spec fn Ladder.faded(self, level: Int, days: Int) -> Int {
+  require 0 <= level <= @top()
+
+  max(level - max(days - @interval_days[level], 0) / @fade_days, 0)
+}
+
 // The question's level, after fading.
 pub fn Ladder.level(self, recall: Recall, today: DayNumber) -> Level {
   require @holds(recall)
   claim result <= @top()
+  claim result == match recall {
+    :unanswered => 0
+    :placed(level, day) => @faded(level, today - day)
+  }
 
   :placed(level, _) = recall else return 0
   overdue = @days_overdue(recall, today) else return level
@@ -58,6 +72,11 @@ pub fn Ladder.after(self, recall: Recall, attempt: Attempt) -> Recall {
   }
 
   claim if not attempt.is_right { @level(result, attempt.day) == 0 }
+
+  // Every answer but an early right one starts its new level's interval on its own day.
+  claim if not (attempt.is_right and is_early) {
+    result == :placed(@level(result, attempt.day), attempt.day)
+  }
 
   if not attempt.is_right { return :placed(0, attempt.day) }
   if @days_overdue(recall, attempt.day) is none { return recall }
