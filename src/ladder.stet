@@ -1,4 +1,6 @@
 // The ladder of recall: how answers and neglect move one question between levels.
+part proofs/ladder
+
 import json { Json }
 import time { DayNumber }
 
@@ -103,6 +105,7 @@ pub proof fn neglect_never_helps(
 
 // Replays one question's attempts by date. Those of the same day keep the order that they came in.
 pub fn Ladder.replay(self, attempts: [Attempt]) -> Recall {
+  claim result == @replayed(attempts)
   claim @holds(result)
   claim (result is :unanswered) == attempts.is_empty()
 
@@ -114,8 +117,10 @@ pub fn Ladder.replay(self, attempts: [Attempt]) -> Recall {
   }
 
   in_order = attempts.sorted_by(attempt => attempt.day)
+  proof stable_sort_is_by_day(in_order, attempts)
   var recall = Recall.unanswered
   for at, attempt in in_order {
+    invariant recall == @after_each(in_order[..at])
     invariant @holds(recall) and (recall is :unanswered) == (at == 0)
     invariant if recall is :placed(level, day) {
       level <= in_order[..at].count(each => each.is_right)
@@ -127,6 +132,38 @@ pub fn Ladder.replay(self, attempts: [Attempt]) -> Recall {
   }
 
   recall
+}
+
+// What `replay` returns, for proofs that compare two histories.
+pub spec fn Ladder.replayed(self, attempts: [Attempt]) -> Recall {
+  claim @holds(result)
+
+  @after_each(by_day(attempts))
+}
+
+spec fn Ladder.after_each(self, in_order: [Attempt]) -> Recall {
+  claim @holds(result)
+
+  last = in_order.last() else return :unanswered
+  @after(@after_each(in_order[..in_order.size - 1]), last)
+}
+
+// Each attempt in turn goes in just before the first one of a later day.
+spec fn by_day(attempts: [Attempt]) -> [Attempt] {
+  claim result.size == attempts.size and is_permutation(result, attempts)
+
+  last = attempts.last() else return []
+  rest = by_day(attempts[..attempts.size - 1])
+  at = first_after(rest, last.day)
+  rest[..at] + [last] + rest[at..]
+}
+
+spec fn first_after(in_order: [Attempt], day: Int) -> Int {
+  claim 0 <= result <= in_order.size
+  claim every i in 0..result { in_order[i].day <= day }
+  claim result == in_order.size or in_order[result].day > day
+
+  in_order.find_where(each => each.day > day) else in_order.size
 }
 
 // A first answer can reach level 1 at once.
