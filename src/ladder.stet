@@ -134,6 +134,47 @@ pub fn Ladder.replay(self, attempts: [Attempt]) -> Recall {
   recall
 }
 
+// An early right answer can be added anywhere in a history, whatever follows it.
+pub proof fn early_right_answer_changes_nothing(
+  ladder: Ladder,
+  above: [Attempt],
+  extra: Attempt,
+  below: [Attempt],
+) {
+  spec so_far = ladder.replayed(leading_up_to(above, extra.day, below))
+
+  require extra.is_right and ladder.days_overdue(so_far, extra.day) is none
+
+  claim ladder.replayed(above + [extra] + below) == ladder.replayed(above + below)
+
+  earlier = by_day(leading_up_to(above, extra.day, below))
+  later = by_day(following(above, extra.day, below))
+  by_day_slots_in(above, extra, below)
+  same_from_then_on(ladder, earlier + [extra], earlier, later)
+}
+
+// The latest answer is the last step, wherever it's listed.
+pub proof fn latest_answer_is_replayed_last(
+  ladder: Ladder,
+  above: [Attempt],
+  extra: Attempt,
+  below: [Attempt],
+) {
+  require above.all(each => each.day <= extra.day), below.all(each => each.day < extra.day)
+
+  claim ladder.replayed(above + [extra] + below)
+    == ladder.after(ladder.replayed(above + below), extra)
+
+  by_day_slots_in(above, extra, below)
+  prove following(above, extra.day, below).size == 0
+  prove by_day(above + [extra] + below) == by_day(above + below) + [extra]
+}
+
+// The attempts that happened before one on `day` that's listed between `above` and `below`.
+pub spec fn leading_up_to(above: [Attempt], day: Int, below: [Attempt]) -> [Attempt] {
+  above.filter(each => each.day <= day) + below.filter(each => each.day < day)
+}
+
 // What `replay` returns, for proofs that compare two histories.
 pub spec fn Ladder.replayed(self, attempts: [Attempt]) -> Recall {
   claim @holds(result)

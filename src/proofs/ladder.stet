@@ -41,3 +41,89 @@ proof fn by_day_is_stable(attempts: [Attempt]) {
     by_day_is_stable(attempts[..attempts.size - 1])
   }
 }
+
+// The attempts that `leading_up_to` leaves out.
+spec fn following(above: [Attempt], day: Int, below: [Attempt]) -> [Attempt] {
+  above.filter(each => each.day > day) + below.filter(each => each.day >= day)
+}
+
+proof fn by_day_slots_in(above: [Attempt], extra: Attempt, below: [Attempt]) {
+  spec earlier = by_day(leading_up_to(above, extra.day, below))
+  spec later = by_day(following(above, extra.day, below))
+  claim by_day(above + below) == earlier + later
+  claim by_day(above + [extra] + below) == earlier + [extra] + later
+
+  day = extra.day
+  if below.last() is some(last) {
+    rest = below[..below.size - 1]
+    by_day_slots_in(above, extra, rest)
+    left = leading_up_to(above, day, rest)
+    right = following(above, day, rest)
+    prove below == rest + [last]
+    prove above + below == (above + rest) + [last]
+    prove above + [extra] + below == (above + [extra] + rest) + [last]
+    if last.day < day {
+      prove leading_up_to(above, day, below) == left + [last]
+      prove following(above, day, below) == right
+      joins_the_earlier(above + rest, left, by_day(right), last)
+      joins_the_earlier(above + [extra] + rest, left, [extra] + by_day(right), last)
+    } else {
+      prove leading_up_to(above, day, below) == left
+      prove following(above, day, below) == right + [last]
+      joins_the_later(above + rest, by_day(left), right, last)
+      joins_the_later(above + [extra] + rest, by_day(left) + [extra], right, last)
+    }
+  } else {
+    by_day_splits(above, day)
+    prove above + below == above and above + [extra] + below == above + [extra]
+    prove leading_up_to(above, day, below) == above.filter(each => each.day <= day)
+    prove following(above, day, below) == above.filter(each => each.day > day)
+    prove first_after(by_day(above), day) == earlier.size
+  }
+}
+
+proof fn by_day_splits(attempts: [Attempt], day: Int) {
+  claim by_day(attempts)
+    == by_day(attempts.filter(each => each.day <= day))
+      + by_day(attempts.filter(each => each.day > day))
+
+  if attempts.last() is some(last) {
+    rest = attempts[..attempts.size - 1]
+    left = rest.filter(each => each.day <= day)
+    right = rest.filter(each => each.day > day)
+    by_day_splits(rest, day)
+    prove attempts == rest + [last]
+    if last.day <= day {
+      prove attempts.filter(each => each.day <= day) == left + [last]
+      prove attempts.filter(each => each.day > day) == right
+      joins_the_earlier(rest, left, by_day(right), last)
+    } else {
+      prove attempts.filter(each => each.day <= day) == left
+      prove attempts.filter(each => each.day > day) == right + [last]
+      joins_the_later(rest, by_day(left), right, last)
+    }
+  }
+}
+
+proof fn joins_the_earlier(all: [Attempt], earlier: [Attempt], tail: [Attempt], next: Attempt) {
+  require by_day(all) == by_day(earlier) + tail, tail.all(each => each.day > next.day)
+  claim by_day(all + [next]) == by_day(earlier + [next]) + tail
+
+  prove first_after(by_day(all), next.day) == first_after(by_day(earlier), next.day)
+}
+
+proof fn joins_the_later(all: [Attempt], head: [Attempt], later: [Attempt], next: Attempt) {
+  require by_day(all) == head + by_day(later), head.all(each => each.day <= next.day)
+  claim by_day(all + [next]) == head + by_day(later + [next])
+
+  prove first_after(by_day(all), next.day) == head.size + first_after(by_day(later), next.day)
+}
+
+proof fn same_from_then_on(ladder: Ladder, one: [Attempt], other: [Attempt], later: [Attempt]) {
+  require ladder.after_each(one) == ladder.after_each(other)
+  claim ladder.after_each(one + later) == ladder.after_each(other + later)
+
+  if later.size > 0 {
+    same_from_then_on(ladder, one, other, later[..later.size - 1])
+  }
+}
