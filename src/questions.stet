@@ -43,6 +43,10 @@ fn Question.latest_change(self, today: Date) -> Change? {
   @changes.last_where(change => change.on <= today)
 }
 
+pub spec fn Question.changes_between(self, after: Date, until: Date) -> Bool {
+  @changes.any(change => after < change.on <= until)
+}
+
 // An answer counts if it has been given, and the question's answer hasn't changed since.
 pub fn Question.counts(self, given: Answer, today: Date) -> Bool {
   claim result
@@ -56,14 +60,42 @@ pub fn Question.counts(self, given: Answer, today: Date) -> Bool {
 }
 
 pub fn Question.accepts(self, choice: Str, today: Date) -> Bool {
+  claim if @changes.all(change => change.on > today) {
+    result == choice.equals_no_case_ascii(@answer)
+  }
+
+  claim every change in @changes {
+    if change.on <= today and not @changes_between(change.on, today) {
+      result == choice.equals_no_case_ascii(change.answer)
+    }
+  }
+
   choice.equals_no_case_ascii(@latest_change(today)?.answer else @answer)
 }
 
 // Marks the answers that count.
 pub fn Question.attempts(self, answers: [Answer], today: Date) -> List<Attempt> {
   claim result.size == answers.count(given => @counts(given, today))
+  claim result == @marked(answers, today)
 
   answers
     .filter(given => @counts(given, today))
     .map(given => Attempt { day: given.on.day_number(), is_right: @accepts(given.choice, today) })
+}
+
+pub spec fn Question.marked(self, answers: [Answer], today: Date) -> [Attempt] {
+  answers.filter(given => @counts(given, today)).map(given => @mark(given))
+}
+
+// An answer is marked as it would have been on the day that it was given.
+pub spec fn Question.mark(self, given: Answer) -> Attempt {
+  Attempt { day: given.on.day_number(), is_right: @accepts(given.choice, given.on) }
+}
+
+pub proof fn only_own_answers_are_marked(question: Question, answers: [Answer], today: Date) {
+  spec own = answers.filter(given => given.question == question.id)
+  claim question.marked(own, today) == question.marked(answers, today)
+
+  prove own.filter(given => question.counts(given, today))
+    == answers.filter(given => question.counts(given, today))
 }

@@ -1,6 +1,6 @@
 // Where each question stands on a given day, and which ones to review.
 import time { Date }
-import ./ladder { Ladder, Level }
+import ./ladder { Ladder, Level, Recall }
 import ./questions { Answer, Label, Question }
 
 // Why a question is on the review list.
@@ -8,9 +8,41 @@ pub type Reason = never_answered | answer_changed | overdue(days: Size)
 
 pub data Standing { question: Label, topic: Label, level: Level, due: Reason? }
 
+pub spec fn recall_of(
+  ladder: Ladder,
+  question: Question,
+  answers: [Answer],
+  today: Date,
+) -> Recall {
+  ladder.replayed(question.marked(answers, today))
+}
+
+// The level and the days overdue are the ladder's, and a question that isn't on it says why.
+pub spec fn Standing.follows_from(
+  self,
+  ladder: Ladder,
+  question: Question,
+  answers: [Answer],
+  today: Date,
+) -> Bool {
+  recall = recall_of(ladder, question, answers, today)
+  overdue = ladder.days_overdue(recall, today.day_number())
+  was_answered = answers.any(given => given.question == question.id and given.on <= today)
+  @question == question.id
+    and @topic == question.topic
+    and @level == ladder.level(recall, today.day_number())
+    and match @due {
+      none => overdue is none
+      some(:overdue(days)) => recall is :placed(_, _) and overdue == days
+      some(:answer_changed) => recall is :unanswered and was_answered
+      some(:never_answered) => recall is :unanswered and not was_answered
+    }
+}
+
 // Answers to other questions are ignored.
 pub fn standing(ladder: Ladder, question: Question, answers: [Answer], today: Date) -> Standing {
   claim result.question == question.id and result.topic == question.topic
+  claim result.follows_from(ladder, question, answers, today)
   claim result.level <= ladder.top()
   claim result.level <= answers.count(given => question.counts(given, today))
 
@@ -49,6 +81,15 @@ pub fn replay(ladder: Ladder, bank: [Question], answers: [Answer], today: Date) 
   claim every i, question in in_use {
     result[i]
       == standing(ladder, question, answers.filter(given => given.question == question.id), today)
+  }
+
+  claim every i, question in in_use { result[i].follows_from(ladder, question, answers, today) }
+
+  prove every question in bank {
+    question.marked(answers.filter(given => given.question == question.id), today)
+      == question.marked(answers, today)
+  } by {
+    questions.only_own_answers_are_marked(question, answers, today)
   }
 
   by_question = answers.group_by(given => given.question)
