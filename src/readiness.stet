@@ -57,11 +57,34 @@ pub fn assess(course: Course, student: Student, today: Date) -> Report {
     }
   }
 
+  // The topics are the required ones and those with a question in use, each summed up once.
+  claim if succeeds {
+    result.topics.map(topic => topic.name) == topic_names(course.booking.topics, result.standings)
+      and every topic in result.topics {
+        topic == topics.summarize(topic.name, result.standings, course.ladder.top(), course.mastery)
+      }
+  }
+
+  // The verdict never disagrees with the topics that are shown beside it.
+  claim if succeeds {
+    result.may_book
+      == (result.mock_run >= course.booking.mock_run and every name in course.booking.topics {
+        result.topics.any(topic => topic.name == name and topic.is_current)
+      })
+  }
+
+  // The review list has each due question once, and nothing else.
+  claim if succeeds {
+    result.review == standings.review_list(result.standings)
+      and is_permutation(result.review, result.standings.filter(each => each.due is not none))
+  }
+
   // Skipping such an answer could hide a wrong one behind a mistyped id.
   if first_unknown(course, student.answers) is some(unknown) { fail unknown }
 
   all = standings.replay(course.ladder, course.questions, student.answers, today)
-  summaries = topic_names(course, all).map(name => {
+  proof current_topics_were_practised(course, student.answers, today)
+  summaries = topic_names(course.booking.topics, all).map(name => {
     topics.summarize(name, all, course.ladder.top(), course.mastery)
   })
 
@@ -95,8 +118,24 @@ fn count_later(course: Course, student: Student, today: Date) -> Int {
 }
 
 // A required topic is listed even if it has no questions, so that it keeps booking closed.
-fn topic_names(course: Course, all: [Standing]) -> List<Label> {
-  claim every name in course.booking.topics { result.has(name) }
+fn topic_names(required: [Label], all: [Standing]) -> List<Label> {
+  claim every name in required { result.has(name) }
+  claim every each in all { result.has(each.topic) }
+  claim every name in result { required.has(name) or all.any(each => each.topic == name) }
+  claim result.all_distinct(name => name)
 
-  Set.of(course.booking.topics + all.map(each => each.topic)).keys()
+  Set.of(required + all.map(each => each.topic)).keys()
+}
+
+proof fn current_topics_were_practised(course: Course, answers: [Answer], today: Date) {
+  spec all = standings.replay(course.ladder, course.questions, answers, today)
+  claim every name in course.booking.topics {
+    if topics.is_current(name, all, course.mastery) {
+      any question in course.questions {
+        question.topic == name
+          and question.is_in_use(today)
+          and answers.any(given => question.counts(given, today))
+      }
+    }
+  }
 }

@@ -101,8 +101,22 @@ pub fn replay(ladder: Ladder, bank: [Question], answers: [Answer], today: Date) 
 // Lists the weakest first, and on each level the most overdue.
 pub fn review_list(standings: [Standing]) -> List<Standing> {
   claim is_permutation(result, standings.filter(each => each.due is not none))
+  claim result.sorted((a, b) => a.is_more_urgent_than(b))
+  claim keeps_ties(
+    result,
+    standings.filter(each => each.due is not none),
+    (a, b) => a.is_more_urgent_than(b),
+  )
 
   standings.filter(each => each.due is not none).sorted_by(each => {
     (each.level, if each.due is some(:overdue(days)) { -days } else { 0 })
   })
+}
+
+spec fn Standing.is_more_urgent_than(self, other: Standing) -> Bool {
+  @level < other.level or @level == other.level and @days_late() > other.days_late()
+}
+
+spec fn Standing.days_late(self) -> Int {
+  if @due is some(:overdue(days)) { days } else { 0 }
 }

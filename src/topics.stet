@@ -29,6 +29,15 @@ pub fn summarize(name: Str, all: [Standing], top: Level, mastery: Mastery) -> To
 
   // Each question is counted on exactly one level.
   claim if all.all(each => each.level <= top) { result.by_level.sum() == result.questions }
+  claim result.by_level.size == top + 1
+  claim every level, count in result.by_level {
+    count == all.count(each => each.topic == name and each.level == level)
+  }
+
+  // The counts explain the verdict: `needed` is the fewest that reach the percentage.
+  claim result.mastered == all.count(each => each.topic == name and each.level >= mastery.level)
+  claim (result.needed - 1) * 100 < result.questions * mastery.percent <= result.needed * 100
+  claim result.is_current == (result.questions > 0 and result.mastered >= result.needed)
 
   // No rounding makes a topic current when none of it is known.
   claim if result.is_current {
@@ -37,7 +46,13 @@ pub fn summarize(name: Str, all: [Standing], top: Level, mastery: Mastery) -> To
 
   own = all.filter(each => each.topic == name)
   var by_level = List.filled(top + 1, Size(0))
-  for each in own { by_level[each.level] += 1 }
+  for at, standing in own {
+    invariant every level, count in by_level {
+      count == own[..at].count(each => each.level == level)
+    }
+
+    by_level[standing.level] += 1
+  }
 
   mastered = own.count(each => each.level >= mastery.level)
   needed = (own.size * mastery.percent).ceil_div(100)
