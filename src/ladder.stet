@@ -177,13 +177,15 @@ pub spec fn leading_up_to(above: [Attempt], day: Int, below: [Attempt]) -> [Atte
 
 // What `replay` returns, for proofs that compare two histories.
 pub spec fn Ladder.replayed(self, attempts: [Attempt]) -> Recall {
-  claim @holds(result)
+  claim @holds(result) and (result is :unanswered) == (attempts.size == 0)
+  claim if result is :placed(_, day) { attempts.any(each => each.day == day) }
 
   @after_each(by_day(attempts))
 }
 
 spec fn Ladder.after_each(self, in_order: [Attempt]) -> Recall {
-  claim @holds(result)
+  claim @holds(result) and (result is :unanswered) == (in_order.size == 0)
+  claim if result is :placed(_, day) { in_order.any(each => each.day == day) }
 
   last = in_order.last() else return :unanswered
   @after(@after_each(in_order[..in_order.size - 1]), last)
