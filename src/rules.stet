@@ -17,14 +17,104 @@ spec fn reports(
   question: Question,
   standing: Standing,
 ) -> Bool {
-  assess(course, student, day) returns _
+  assess(course, student, day) returns _  // Unlike the next line, this also rules out a panic.
     and assess(course, student, day) returns report
     and report.standings.has(standing)
     and course.questions.has(question)
     and standing.question == question.id
 }
 
-// Rule 3. The lemmas below speak of a question's standing, and this one says that it has just one,
+// Rules 1 and 5. `was` is where the question stood just before its latest answer, and `now` is
+// where it stands on that day or any later one.
+pub proof fn latest_answer_moves_the_question(
+  course: Course,
+  student: Student,
+  before: Student,
+  at: Int,
+  question: Question,
+  today: Date,
+  was: Standing,
+  now: Standing,
+) {
+  require 0 <= at < student.answers.size, before.answers == student.answers.without(at)
+
+  spec latest = student.answers[at]
+
+  require question.counts(latest, today)
+  require every i, given in student.answers {
+    if given.question == question.id and given.on <= today {
+      given.on < latest.on or given.on == latest.on and i <= at
+    }
+  }
+
+  require reports(course, before, latest.on, question, was),
+    reports(course, student, today, question, now)
+
+  spec is_early = was.due is none
+  spec is_right = question.accepts(latest.choice, latest.on)
+  spec level = if is_right { min(was.level + 1, course.ladder.top()) } else { 0 }
+  spec days = today.day_number() - latest.on.day_number()
+  spec overdue = days - course.ladder.interval_days[level]
+
+  claim if is_early { now.level <= was.level }
+
+  // Any but an early right one climbs or drops, and the question then rests, falls due and fades.
+  claim if not (is_early and is_right) {
+    now.level == course.ladder.faded(level, days)
+      and if overdue < 0 {
+        now.due is none
+      } else {
+        now.due is some(:overdue(count)) and count == overdue
+      }
+  }
+
+  reported_standing_follows(course, before, latest.on, question, was)
+  reported_standing_follows(course, student, today, question, now)
+  latest_is_the_last_step(course.ladder, question, student.answers, at, today)
+  days_are_in_order(latest.on, today)
+}
+
+// Rule 1 again: an early right answer doesn't pay off later either, whatever follows it. `so_far`
+// lacks it and what came after it, and `without` lacks just that answer.
+pub proof fn early_right_answer_never_helps(
+  course: Course,
+  student: Student,
+  so_far: Student,
+  without: Student,
+  at: Int,
+  question: Question,
+  today: Date,
+  was: Standing,
+  now: Standing,
+  otherwise: Standing,
+) {
+  require 0 <= at < student.answers.size, without.answers == student.answers.without(at)
+
+  spec extra = student.answers[at]
+
+  require extra.question == question.id, question.accepts(extra.choice, extra.on)
+  require so_far.answers == answers_before(student.answers, at)
+  require reports(course, so_far, extra.on, question, was), was.due is none
+  require reports(course, student, today, question, now),
+    reports(course, without, today, question, otherwise)
+
+  claim now == otherwise
+
+  reported_standing_follows(course, so_far, extra.on, question, was)
+  reported_standing_follows(course, student, today, question, now)
+  reported_standing_follows(course, without, today, question, otherwise)
+  early_right_is_no_step(course.ladder, question, student.answers, at, today)
+}
+
+// The answers that were given before the one at this index.
+spec fn answers_before(answers: [Answer], at: Int) -> [Answer] {
+  require 0 <= at < answers.size
+
+  answers[..at].filter(given => given.on <= answers[at].on)
+    + answers[at + 1..].filter(given => given.on < answers[at].on)
+}
+
+// Rule 3. The other lemmas speak of a question's standing, and this one says that it has just one,
 // which decides whether it's on the review list.
 pub proof fn each_question_has_one_level(
   course: Course,
@@ -78,7 +168,7 @@ pub proof fn neglected_question_fades(
   reported_standing_follows(course, student, later, question, now)
   unanswered_since(question, student.answers, today, later)
   days_are_in_order(today, later)
-  nothing_later_is_marked(question, student.answers, today)
+  marked_in_order(question, student.answers, today, today)
   fades_in_time(
     course.ladder,
     standings.recall_of(course.ladder, question, student.answers, today),

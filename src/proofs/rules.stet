@@ -76,16 +76,6 @@ proof fn filter_twice(answers: [Answer], wide: fn(Answer) -> Bool, narrow: fn(An
   if answers.size > 0 { filter_twice(answers[..answers.size - 1], wide, narrow) }
 }
 
-proof fn nothing_later_is_marked(question: Question, answers: [Answer], today: Date) {
-  claim every attempt in question.marked(answers, today) { attempt.day <= today.day_number() }
-
-  prove every given in answers {
-    (given.on <= today) == (given.on.day_number() <= today.day_number())
-  } by {
-    days_are_in_order(given.on, today)
-  }
-}
-
 proof fn listed_once(bank: [Question], question: Question, today: Date) {
   require every j in 0..bank.size {
     every i in 0..j { bank[i].id != bank[j].id }
@@ -110,4 +100,146 @@ proof fn one_standing(course: Course, answers: [Answer], today: Date, question: 
   listed_once(course.questions, question, today)
   prove all.count(each => each.question == question.id)
     == in_use.count(each => each.id == question.id)
+}
+
+proof fn marked_around(question: Question, answers: [Answer], at: Int, today: Date) {
+  require 0 <= at < answers.size
+
+  spec above = question.marked(answers[..at], today)
+  spec below = question.marked(answers[at + 1..], today)
+  claim question.marked(answers.without(at), today) == above + below
+  claim question.marked(answers, today)
+    == if question.counts(answers[at], today) {
+      above + [question.mark(answers[at])] + below
+    } else {
+      above + below
+    }
+
+  marked_join(question, answers[..at], answers[at + 1..], today)
+  marked_join(question, answers[..at], [answers[at]], today)
+  marked_join(question, answers[..at] + [answers[at]], answers[at + 1..], today)
+  prove answers == answers[..at] + [answers[at]] + answers[at + 1..]
+}
+
+proof fn marked_join(question: Question, above: [Answer], below: [Answer], today: Date) {
+  claim question.marked(above + below, today)
+    == question.marked(above, today) + question.marked(below, today)
+
+  filter_join(above, below, given => question.counts(given, today))
+  map_join(
+    above.filter(given => question.counts(given, today)),
+    below.filter(given => question.counts(given, today)),
+    given => question.mark(given),
+  )
+}
+
+proof fn marked_in_order(question: Question, answers: [Answer], day: Date, today: Date) {
+  spec attempts = question.marked(answers, today)
+  claim if answers.all(given => given.on <= day or not question.counts(given, today)) {
+    attempts.all(each => each.day <= day.day_number())
+  }
+
+  claim if answers.all(given => given.on < day or not question.counts(given, today)) {
+    attempts.all(each => each.day < day.day_number())
+  }
+
+  prove every given in answers {
+    (given.on <= day) == (given.on.day_number() <= day.day_number())
+      and (given.on < day) == (given.on.day_number() < day.day_number())
+  } by {
+    days_are_in_order(given.on, day)
+  }
+}
+
+proof fn latest_is_the_last_step(
+  rungs: Ladder,
+  question: Question,
+  answers: [Answer],
+  at: Int,
+  today: Date,
+) {
+  require 0 <= at < answers.size
+
+  spec latest = answers[at]
+
+  require question.counts(latest, today)
+  require every i, given in answers {
+    if given.question == question.id and given.on <= today {
+      given.on < latest.on or given.on == latest.on and i <= at
+    }
+  }
+
+  claim standings.recall_of(rungs, question, answers, today) == rungs.after(
+    standings.recall_of(rungs, question, answers.without(at), latest.on),
+    question.mark(latest),
+  )
+
+  marked_around(question, answers, at, today)
+  unanswered_since(question, answers.without(at), latest.on, today)
+  marked_in_order(question, answers[..at], latest.on, today)
+  marked_in_order(question, answers[at + 1..], latest.on, today)
+  ladder.latest_answer_is_replayed_last(
+    rungs,
+    question.marked(answers[..at], today),
+    question.mark(latest),
+    question.marked(answers[at + 1..], today),
+  )
+}
+
+// With no change in between, an earlier day's attempts are among today's.
+proof fn marked_until(question: Question, answers: [Answer], day: Date, today: Date) {
+  require day <= today, not question.changes_between(day, today)
+
+  spec attempts = question.marked(answers, today)
+  claim question.marked(answers.filter(given => given.on <= day), day)
+    == attempts.filter(each => each.day <= day.day_number())
+  claim question.marked(answers.filter(given => given.on < day), day)
+    == attempts.filter(each => each.day < day.day_number())
+
+  last = answers.last() else return
+  rest = answers[..answers.size - 1]
+  marked_until(question, rest, day, today)
+  days_are_in_order(last.on, day)
+  prove answers == rest + [last]
+  marked_join(question, rest, [last], today)
+  marked_join(question, rest.filter(given => given.on <= day), [last], day)
+  marked_join(question, rest.filter(given => given.on < day), [last], day)
+}
+
+proof fn early_right_is_no_step(
+  rungs: Ladder,
+  question: Question,
+  answers: [Answer],
+  at: Int,
+  today: Date,
+) {
+  require 0 <= at < answers.size
+
+  spec extra = answers[at]
+  spec so_far = standings.recall_of(rungs, question, answers_before(answers, at), extra.on)
+
+  require extra.question == question.id, question.accepts(extra.choice, extra.on)
+  require rungs.days_overdue(so_far, extra.on.day_number()) is none
+
+  claim standings.recall_of(rungs, question, answers, today)
+    == standings.recall_of(rungs, question, answers.without(at), today)
+  claim answers.without(at).any(given => given.question == question.id and given.on <= extra.on)
+
+  prove answers_before(answers, at).any(given => question.counts(given, extra.on))
+  marked_around(question, answers, at, today)
+  if question.counts(extra, today) {
+    above = question.marked(answers[..at], today)
+    below = question.marked(answers[at + 1..], today)
+    marked_until(question, answers[..at], extra.on, today)
+    marked_until(question, answers[at + 1..], extra.on, today)
+    marked_join(
+      question,
+      answers[..at].filter(given => given.on <= extra.on),
+      answers[at + 1..].filter(given => given.on < extra.on),
+      extra.on,
+    )
+    prove question.marked(answers_before(answers, at), extra.on)
+      == ladder.leading_up_to(above, extra.on.day_number(), below)
+    ladder.early_right_answer_changes_nothing(rungs, above, question.mark(extra), below)
+  }
 }
