@@ -1,5 +1,6 @@
 // All that the instructor supplies, checked as a whole.
 import json { Json }
+import time { Date }
 import ./ladder { Ladder }
 import ./mocks { Percent }
 import ./questions { Label, Question }
@@ -45,6 +46,10 @@ pub fn Course.new(
 }
 
 pub fn Course.requires(self, topic: Str) -> Bool { @booking.topics.any(name => name == topic) }
+
+pub spec fn Course.has_in_use(self, id: Str, today: Date) -> Bool {
+  @questions.any(question => question.id == id and question.is_in_use(today))
+}
 
 fn repeated_id(bank: [Question]) -> Text? {
   claim if result is none {

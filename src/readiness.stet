@@ -79,6 +79,8 @@ pub fn assess(course: Course, student: Student, today: Date) -> Report {
       and is_permutation(result.review, result.standings.filter(each => each.due is not none))
   }
 
+  claim if succeeds { result.dated_later == count_later(course, student, today) }
+
   // Skipping such an answer could hide a wrong one behind a mistyped id.
   if first_unknown(course, student.answers) is some(unknown) { fail unknown }
 
@@ -112,7 +114,15 @@ fn first_unknown(course: Course, answers: [Answer]) -> UnknownQuestion? {
 }
 
 fn count_later(course: Course, student: Student, today: Date) -> Int {
+  claim result
+    == student.answers.count(given => given.on > today and course.has_in_use(given.question, today))
+      + student.mocks.count(mock => mock.on > today)
+
   in_use = Set.of(course.questions.filter(each => each.is_in_use(today)).map(each => each.id))
+  prove every given in student.answers {
+    in_use.has(given.question) == course.has_in_use(given.question, today)
+  }
+
   student.answers.count(given => given.on > today and in_use.has(given.question))
     + student.mocks.count(mock => mock.on > today)
 }

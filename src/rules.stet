@@ -138,6 +138,29 @@ pub proof fn each_question_has_one_level(
   one_standing(course, student.answers, today, question)
 }
 
+// Rule 4. Deleting the retired questions, and the answers to them, changes nothing in the report.
+pub proof fn retired_questions_count_for_nothing(
+  course: Course,
+  student: Student,
+  pruned_course: Course,
+  pruned_student: Student,
+  today: Date,
+) {
+  require pruned_course.questions == course.questions.filter(each => each.is_in_use(today))
+  require pruned_course.ladder == course.ladder, pruned_course.mastery == course.mastery
+  require pruned_course.booking == course.booking, pruned_student.mocks == student.mocks
+  require pruned_student.answers
+    == student.answers.filter(given => course.has_in_use(given.question, today))
+
+  claim if assess(course, student, today) returns report
+      and assess(pruned_course, pruned_student, today) returns pruned_report {
+    report == pruned_report
+  }
+
+  same_standings_when_pruned(course, student.answers, pruned_course, pruned_student.answers, today)
+  same_later_answers_when_pruned(course, student.answers, pruned_course, today)
+}
+
 // Rule 5. The student may answer other questions meanwhile, and this one's answer may change.
 pub proof fn neglected_question_fades(
   course: Course,

@@ -243,3 +243,46 @@ proof fn early_right_is_no_step(
     ladder.early_right_answer_changes_nothing(rungs, above, question.mark(extra), below)
   }
 }
+
+proof fn same_standings_when_pruned(
+  course: Course,
+  answers: [Answer],
+  pruned: Course,
+  kept: [Answer],
+  today: Date,
+) {
+  require pruned.questions == course.questions.filter(each => each.is_in_use(today))
+  require pruned.ladder == course.ladder
+  require kept == answers.filter(given => course.has_in_use(given.question, today))
+  claim standings.replay(course.ladder, course.questions, answers, today)
+    == standings.replay(pruned.ladder, pruned.questions, kept, today)
+
+  filter_all(pruned.questions, each => each.is_in_use(today))
+  prove every question in pruned.questions {
+    kept.filter(given => given.question == question.id)
+      == answers.filter(given => given.question == question.id)
+  } by {
+    filter_twice(
+      answers,
+      given => course.has_in_use(given.question, today),
+      given => given.question == question.id,
+    )
+  }
+}
+
+proof fn same_later_answers_when_pruned(
+  course: Course,
+  answers: [Answer],
+  pruned: Course,
+  today: Date,
+) {
+  require pruned.questions == course.questions.filter(each => each.is_in_use(today))
+
+  spec kept = answers.filter(given => course.has_in_use(given.question, today))
+  claim kept.count(given => given.on > today and pruned.has_in_use(given.question, today))
+    == answers.count(given => given.on > today and course.has_in_use(given.question, today))
+
+  prove every given in answers {
+    pruned.has_in_use(given.question, today) == course.has_in_use(given.question, today)
+  }
+}
