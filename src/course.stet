@@ -40,6 +40,15 @@ pub fn Course.new(
   take booking: Requirements,
   take questions: List<Question>,
 ) -> Course {
+  claim succeeds
+    == (mastery.level < ladder.interval_days.size and questions.all_distinct(each => each.id))
+  claim if succeeds {
+    result.ladder == ladder
+      and result.mastery == mastery
+      and result.booking == booking
+      and result.questions == questions
+  }
+
   if mastery.level > ladder.top() { fail Problem.mastery_above_top(ladder.top()) }
   if repeated_id(questions) is some(id) { fail Problem.repeated_question(id) }
   Course { ladder, mastery, booking, questions }
@@ -52,10 +61,8 @@ pub spec fn Course.has_in_use(self, id: Str, today: Date) -> Bool {
 }
 
 fn repeated_id(bank: [Question]) -> Text? {
-  claim if result is none {
-    every j in 0..bank.size {
-      every i in 0..j { bank[i].id != bank[j].id }
-    }
+  claim (result is none) == every j in 0..bank.size {
+    every i in 0..j { bank[i].id != bank[j].id }
   }
 
   var seen = Set<Text>()

@@ -21,6 +21,8 @@ fn sat_by(mocks: [Mock], today: Date) -> List<Mock> {
     every i in 0..j { result[i].on <= result[j].on }
   }
 
+  claim keeps_ties(result, mocks.filter(mock => mock.on <= today), (a, b) => a.on < b.on)
+
   mocks.filter(mock => mock.on <= today).sorted_by(mock => mock.on)
 }
 
