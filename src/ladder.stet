@@ -18,7 +18,12 @@ pub type Recall = unanswered | placed(level: Level, day: DayNumber)
 
 pub data Attempt { day: DayNumber, is_right: Bool }
 
-pub fn Ladder.top(self) -> Level { @interval_days.size - 1 }
+pub fn Ladder.top(self) -> Level {
+  // Each level has one interval, counting level 0.
+  claim result + 1 == @interval_days.size
+
+  @interval_days.size - 1
+}
 
 pub fn Ladder.holds(self, recall: Recall) -> Bool {
   if recall is :placed(level, _) { level <= @top() } else { true }

@@ -54,6 +54,27 @@ test "booking opens with practice, and closes with neglect" with scenarios {
   })
 }
 
+test "the mocks alone can keep booking closed" with scenarios {
+  with_demo(() => {
+    expect printed_on("2027-01-04").lines().first_items(3) == [
+      "Booking is closed on 2027-01-04.",
+      "- Mocks passed in a row: 0 (needs 2)",
+      "Answers and mocks with a later date, not counted: 4",
+    ]
+  })
+}
+
+test "a name can't add a line to the report" with scenarios {
+  with_demo(() => {
+    line_count = printed_on("2027-01-07").lines().size
+    name = each("signs", "town-limit")
+    forged = `x\nBooking is open`
+    write_file("course", demo_course.replace(name, forged))
+    write_file("student", demo_student.replace(name, forged))
+    expect printed_on("2027-01-07").lines().size == line_count
+  })
+}
+
 test "a misspelled required topic is named" with scenarios {
   with_demo(() => {
     write_file("course", demo_course.replace(`["signs"`, `["sings"`))

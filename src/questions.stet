@@ -95,7 +95,4 @@ pub spec fn Question.mark(self, given: Answer) -> Attempt {
 pub proof fn only_own_answers_are_marked(question: Question, answers: [Answer], today: Date) {
   spec own = answers.filter(given => given.question == question.id)
   claim question.marked(own, today) == question.marked(answers, today)
-
-  prove own.filter(given => question.counts(given, today))
-    == answers.filter(given => question.counts(given, today))
 }

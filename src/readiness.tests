@@ -60,3 +60,27 @@ test "only required topics decide, and one with no questions keeps booking close
 test "an answer to a question that the course lacks is refused" {
   expect assess(school([sign("tram")]), diligent(), day(4)) fails UnknownQuestion { id: "stop", .. }
 }
+
+test "ids and topics match only in the same case" {
+  expect assess(school([sign("Stop")]), diligent(), day(4)) fails UnknownQuestion { id: "stop", .. }
+  expect open_days(school([sign("stop")], ["Signs"]), diligent()).is_empty()
+}
+
+const valid_student = `{"answers": [{"on": "2027-01-01", "question": "stop", "choice": "A"}],`
+  + `"mocks": [{"on": "2027-01-02", "score": 0, "out_of": 50}]}`
+
+// Why the student is refused once `right` is replaced by `wrong`.
+fn refusal(right: Str, wrong: Str) -> Text {
+  _ = Student.from_json(valid_student.replace(right, wrong)) catch e { return "{e}" }
+  "accepted"
+}
+
+test "a student's file that could be miscounted is refused" {
+  expect refusal("50", "1") == "accepted"
+  expect refusal("50", "0") == `"mocks[0]": out_of must be at least 1, and at least the score`
+  expect refusal(`"A"`, each(`""`, `" A"`))
+    == `"answers[0].choice": can't be empty, or begin or end with a space`
+  expect refusal(`"mocks"`, `"mocks": [], "mocks"`) == `"mocks": appears twice`
+  expect refusal(`"mocks"`, `"mocks": [], "resits"`)
+    == "line 1: the name at column 84 isn't allowed here"
+}

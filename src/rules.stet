@@ -71,7 +71,6 @@ pub proof fn latest_answer_moves_the_question(
   reported_standing_follows(course, before, latest.on, question, was)
   reported_standing_follows(course, student, today, question, now)
   latest_is_the_last_step(course.ladder, question, student.answers, at, today)
-  days_are_in_order(latest.on, today)
 }
 
 // Rule 1 again: an early right answer doesn't pay off later either, whatever follows it. `so_far`
@@ -190,7 +189,6 @@ pub proof fn neglected_question_fades(
   reported_standing_follows(course, student, today, question, was)
   reported_standing_follows(course, student, later, question, now)
   unanswered_since(question, student.answers, today, later)
-  days_are_in_order(today, later)
   marked_in_order(question, student.answers, today, today)
   fades_in_time(
     course.ladder,
@@ -217,6 +215,10 @@ pub proof fn answers_before_a_change_count_for_nothing(
   require question.changes.has(change), change.on <= today
   require answers_since(one.answers, question, change.on)
     == answers_since(other.answers, question, change.on)
+
+  claim if answers_since(one.answers, question, change.on).all(given => given.on > today) {
+    ones.level == 0 and ones.due is not none
+  }
 
   claim ones.level == others.level
   claim ones.due == others.due

@@ -35,3 +35,18 @@ for zone in EAST-13 WEST12; do
   TZ=$zone "$PROGRAM" course.json new.json > out
   grep -qE "^Booking is closed on ($before|$(TZ=$zone date +%F))" out
 done
+
+# An unknown zone gives no verdict, since the day could be wrong.
+status=0
+TZ=Nowhere/Town "$PROGRAM" course.json new.json > out 2> err || status=$?
+test "$status" = 1
+test ! -s out
+grep -q '^readiness: TZ is Nowhere/Town' err
+
+# A report that couldn't be written isn't a success.
+if [ -w /dev/full ]; then
+  status=0
+  "$PROGRAM" course.json new.json > /dev/full 2> err || status=$?
+  test "$status" = 1
+  grep -q '^readiness: the output is incomplete' err
+fi

@@ -92,14 +92,9 @@ proof fn by_day_splits(attempts: [Attempt], day: Int) {
     left = rest.filter(each => each.day <= day)
     right = rest.filter(each => each.day > day)
     by_day_splits(rest, day)
-    prove attempts == rest + [last]
     if last.day <= day {
-      prove attempts.filter(each => each.day <= day) == left + [last]
-      prove attempts.filter(each => each.day > day) == right
       joins_the_earlier(rest, left, by_day(right), last)
     } else {
-      prove attempts.filter(each => each.day <= day) == left
-      prove attempts.filter(each => each.day > day) == right + [last]
       joins_the_later(rest, by_day(left), right, last)
     }
   }
@@ -115,8 +110,6 @@ proof fn joins_the_earlier(all: [Attempt], earlier: [Attempt], tail: [Attempt], 
 proof fn joins_the_later(all: [Attempt], head: [Attempt], later: [Attempt], next: Attempt) {
   require by_day(all) == head + by_day(later), head.all(each => each.day <= next.day)
   claim by_day(all + [next]) == head + by_day(later + [next])
-
-  prove first_after(by_day(all), next.day) == head.size + first_after(by_day(later), next.day)
 }
 
 proof fn same_from_then_on(ladder: Ladder, one: [Attempt], other: [Attempt], later: [Attempt]) {

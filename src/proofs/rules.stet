@@ -13,18 +13,14 @@ proof fn reported_standing_follows(
 
   all = standings.replay(course.ladder, course.questions, student.answers, day)
   in_use = course.questions.filter(each => each.is_in_use(day))
-  prove all.has(standing)
   at = all.find(standing) else return
   prove course.questions.has(in_use[at]) and in_use[at].id == question.id
-  prove in_use[at] == question
+  prove in_use[at] == question  // No two questions of a course share an id.
 }
 
 proof fn days_are_in_order(one: Date, other: Date) {
   claim (one <= other) == (one.day_number() <= other.day_number())
   claim (one < other) == (one.day_number() < other.day_number())
-
-  time.epoch_day_is_monotonic(one, other)
-  time.epoch_day_is_monotonic(other, one)
 }
 
 proof fn unanswered_since(question: Question, answers: [Answer], today: Date, later: Date) {
@@ -36,9 +32,7 @@ proof fn unanswered_since(question: Question, answers: [Answer], today: Date, la
     question.marked(answers, later) == question.marked(answers, today)
   }
 
-  if question.changes_between(today, later) {
-    filter_none(answers, given => question.counts(given, later))
-  } else {
+  if not question.changes_between(today, later) {
     filter_same(
       answers,
       given => question.counts(given, later),
@@ -96,10 +90,7 @@ proof fn one_standing(course: Course, answers: [Answer], today: Date, question: 
   claim all.count(each => each.question == question.id)
     == if question.is_in_use(today) { 1 } else { 0 }
 
-  in_use = course.questions.filter(each => each.is_in_use(today))
   listed_once(course.questions, question, today)
-  prove all.count(each => each.question == question.id)
-    == in_use.count(each => each.id == question.id)
 }
 
 proof fn marked_around(question: Question, answers: [Answer], at: Int, today: Date) {
@@ -114,23 +105,11 @@ proof fn marked_around(question: Question, answers: [Answer], at: Int, today: Da
     } else {
       above + below
     }
-
-  marked_join(question, answers[..at], answers[at + 1..], today)
-  marked_join(question, answers[..at], [answers[at]], today)
-  marked_join(question, answers[..at] + [answers[at]], answers[at + 1..], today)
-  prove answers == answers[..at] + [answers[at]] + answers[at + 1..]
 }
 
 proof fn marked_join(question: Question, above: [Answer], below: [Answer], today: Date) {
   claim question.marked(above + below, today)
     == question.marked(above, today) + question.marked(below, today)
-
-  filter_join(above, below, given => question.counts(given, today))
-  map_join(
-    above.filter(given => question.counts(given, today)),
-    below.filter(given => question.counts(given, today)),
-    given => question.mark(given),
-  )
 }
 
 proof fn marked_in_order(question: Question, answers: [Answer], day: Date, today: Date) {
@@ -141,13 +120,6 @@ proof fn marked_in_order(question: Question, answers: [Answer], day: Date, today
 
   claim if answers.all(given => given.on < day or not question.counts(given, today)) {
     attempts.all(each => each.day < day.day_number())
-  }
-
-  prove every given in answers {
-    (given.on <= day) == (given.on.day_number() <= day.day_number())
-      and (given.on < day) == (given.on.day_number() < day.day_number())
-  } by {
-    days_are_in_order(given.on, day)
   }
 }
 
@@ -257,7 +229,6 @@ proof fn same_standings_when_pruned(
   claim standings.replay(course.ladder, course.questions, answers, today)
     == standings.replay(pruned.ladder, pruned.questions, kept, today)
 
-  filter_all(pruned.questions, each => each.is_in_use(today))
   prove every question in pruned.questions {
     kept.filter(given => given.question == question.id)
       == answers.filter(given => given.question == question.id)
@@ -281,8 +252,4 @@ proof fn same_later_answers_when_pruned(
   spec kept = answers.filter(given => course.has_in_use(given.question, today))
   claim kept.count(given => given.on > today and pruned.has_in_use(given.question, today))
     == answers.count(given => given.on > today and course.has_in_use(given.question, today))
-
-  prove every given in answers {
-    pruned.has_in_use(given.question, today) == course.has_in_use(given.question, today)
-  }
 }
