@@ -37,6 +37,19 @@ test "a failed mock closes booking" {
   expect open_days(school([sign("stop")]), student) == [4, 5]
 }
 
+// NOTES.md asks the owner whether this is wanted.
+test "relearning after a wrong answer can outlast the same practice with no mistake" {
+  var student = diligent()
+  for on in [4, 5, 7] {
+    student.answers.push(Answer { on: day(on), question: "stop", choice: "A" })
+  }
+
+  expect open_days(school([sign("stop")]), student) == [4, 5, 6, 7, 8, 9, 10]
+
+  student.answers[2].choice = "B"
+  expect open_days(school([sign("stop")]), student) == [7, 8, 9, 10, 11, 12, 13, 14]
+}
+
 test "a changed answer closes booking" {
   changed = Question { ..sign("stop"), changes: [Change { on: day(6), answer: "B" }] }
   expect open_days(school([changed]), diligent()) == [4, 5]
