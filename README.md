@@ -63,16 +63,37 @@ pub fn may_book(course_json: Str, student_json: Str, today: Date) -> Bool {
 `topics`, `mock_run`, `review`, and each question's level in `standings`.
 
 ## What's proved
-- On the ladder, answering a question again before its interval has passed never raises its level.
-  Reaching a level takes that many right answers, and every interval on the way from level 1.
-- On the ladder, a due question stays due while it's neglected, and loses a level every `fade_days`.
-- Booking is open exactly when every required topic is current and the required run of latest mocks
-  are all passes. Passes from before the day of a failure never count toward the run.
-- Each question in use sits on exactly one level, which only its own answers decide. A retired
-  question has none, so it has no part in booking.
-- A question whose answer has changed is due on level 0 until it's answered again.
+These hold of every report that `readiness.assess` returns, for any course, student and day. They're
+stated in [src/rules.stet](src/rules.stet), and on `assess` and the functions that it calls.
 
-Only tested: marking the answers and passing them and their dates to the ladder, the order of one
-day's entries and of the review list, reading the files, and the printout. The tests also compare
-levels, reviews and booking with a day-by-day model, check that deleting the retired questions
-changes nothing in a report, and run the built command on 500,000 answers.
+- **Early answers.** Answering a question before it's due never raises its level. An early right
+  answer changes neither its level nor its due day, then or later, whatever answers follow it.
+- **The ladder.** A right answer to a due question raises it one level, up to the top, and a wrong
+  one drops it to level 0. It's next due exactly when that level's interval has passed. Each answer
+  is marked against what was right on its own day.
+- **Neglect.** A question that's left alone never rises. It falls due, loses a level for every
+  `fade_days` that it's overdue, and stays on the review list until it's answered or retired.
+- **Changed answers.** After a change, a question is due on level 0 until it's answered again. Its
+  level and due day are always what they'd be without the answers from before the change.
+- **One level each.** Each question in use sits on exactly one level, which only its own answers decide.
+- **Retired questions.** Deleting them, and the answers to them, changes nothing in the report.
+- **Booking** is open exactly when the report shows every required topic as current, and the required
+  run of latest mocks are all passes. Passes from before the day of a failure never count toward the run.
+- **Topics.** Each one that's required or has a question in use is listed once. Its counts, and whether
+  it's current, follow from its questions' levels.
+- **The review list** has each due question once and nothing else: lowest level first, then most
+  overdue, then in the course's order.
+- **Order.** Answers and mocks are taken by date, and one day's in the order listed.
+
+`assess` refuses a student only for an answer to a question that the course lacks. `Course.new`
+refuses only a repeated id or a mastery level above the top, and otherwise keeps what it's given.
+
+The proofs start at a `Course` and a `Student`, and stop at the `Report`. They don't say that a call
+never panics, or how long it takes.
+
+**Checked at run time,** as the files are read: the limits on each value, such as an interval of at
+least a day, a score within its total, names with no space around them, and changes in date order.
+
+**Only tested:** reading the files, finding today's date, the order of the topics, the printout and
+the exit codes. The tests also compare whole reports with a day-by-day model, on generated ladders,
+mastery rules and booking requirements, and run the built command on 500,000 answers.
