@@ -6,7 +6,7 @@
 - **May a mistake leave a student better off later?** Here it can. After a wrong answer the question
   is soon due again, so right answers that would have been early now count, and it starts to fade
   later. Booking can then be open on a day when it would be closed had every answer been right.
- "current"?** Here, when the instructor's percentage of its questions stand on the
+- **When is a topic "current"?** Here, when the instructor's percentage of its questions stand on the
   instructor's level or higher, after fading. A question that is due counts until it fades below it.
 - **What of a required topic with no questions in use?** Here it is never current, so a misspelled
   or emptied topic keeps booking closed, and the report says why.
