@@ -1,0 +1,38 @@
+#!/bin/sh
+# Adds the library to another project, as a school's own program would, and calls it from there.
+set -eu
+
+library=$(cd "$(dirname "$0")/.." && pwd)
+scratch=$(mktemp -d)
+trap 'rm -rf "$scratch"' EXIT
+stet new "$scratch/desk" tool empty
+cd "$scratch/desk"
+stet add "$library" school/readiness
+
+cat > src/main.stet <<'END'
+import time { Date }
+import school/readiness { Answer, Course, Ladder, Mastery, Mock, Question, Requirements, Student }
+
+fn main() {
+  today = Date { year: 2027, month: 1, day: 7 }
+  course = Course.new(
+    Ladder { interval_days: [1, 2], fade_days: 7 },
+    Mastery { level: 1, percent: 100 },
+    Requirements { topics: ["signs"], mock_run: 1, mock_pass_percent: 86 },
+    [Question { id: "stop", topic: "signs", answer: "A" }],
+  )
+  beginner = Student.from_json(`{"answers": [], "mocks": []}`)
+  prepared = Student {
+    answers: [Answer { on: today, question: "stop", choice: "A" }],
+    mocks: [Mock { on: today, score: 43, out_of: 50 }],
+  }
+
+  for student in [beginner, prepared] {
+    report = readiness.assess(course, student, today)
+    Console.print("{report.may_book} {report.review.size}")
+  }
+}
+END
+
+stet run src/main.stet > out
+printf 'false 1\ntrue 0\n' | diff - out
