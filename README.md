@@ -3,8 +3,8 @@
 A Stet library, with a small command, that replays a learner's answers and mock exams. It reports
 readiness by topic and today's review list, and says whether they may book the real theory test.
 
-    stet build
-    tmp/main demo/course.json demo/student.json --on 2027-01-07
+    stet build src/readiness/main.stet -o tmp/readiness
+    tmp/readiness demo/course.json demo/student.json --on 2027-01-07
 
 ```
 Booking is closed on 2027-01-07.
@@ -47,12 +47,12 @@ Dates may be in any order, but list one day's entries in the order that they hap
 - From the date of a change, a question starts afresh. From the date it's retired, it's left out.
 
 ## The library
-It reads no file and no clock. From a module in src/:
+It reads no file and no clock. In another project, run `stet add DIR school/readiness`, where DIR is
+this folder, and then:
 
 ```stet
 import time { Date }
-import ./course { Course }
-import ./readiness { Student }
+import school/readiness { Course, Student }
 
 pub fn may_book(course_json: Str, student_json: Str, today: Date) -> Bool {
   readiness.assess(Course.from_json(course_json), Student.from_json(student_json), today).may_book

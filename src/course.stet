@@ -39,7 +39,7 @@ pub fn Course.new(
   mastery: Mastery,
   take booking: Requirements,
   take questions: List<Question>,
-) -> Course {
+) -> Course fails Problem {
   claim succeeds
     == (mastery.level < ladder.interval_days.size and questions.all_distinct(each => each.id))
   claim if succeeds {
@@ -80,7 +80,7 @@ data CourseFile is Json {
   questions: List<Question>,
 }
 
-pub fn Course.from_json(source: [u8]) -> Course {
+pub fn Course.from_json(source: [u8]) -> Course fails Problem | json.Error {
   // This is strict so that a misspelled "retired_on" or "changes" can't go unnoticed.
   file = json.decode_strict<CourseFile>(source)
   Course.new(file.ladder, file.mastery, file.booking, file.questions)

@@ -25,12 +25,12 @@ pub fn Ladder.top(self) -> Level {
   @interval_days.size - 1
 }
 
-pub fn Ladder.holds(self, recall: Recall) -> Bool {
+internal fn Ladder.holds(self, recall: Recall) -> Bool {
   if recall is :placed(level, _) { level <= @top() } else { true }
 }
 
 // Returns 0 on the day that the interval has passed, and none while the question is still resting.
-pub fn Ladder.days_overdue(self, recall: Recall, today: DayNumber) -> Size? {
+internal fn Ladder.days_overdue(self, recall: Recall, today: DayNumber) -> Size? {
   require @holds(recall)
 
   claim (result is none) == (recall is :placed(level, day) and today < day + @interval_days[level])
@@ -44,14 +44,14 @@ pub fn Ladder.days_overdue(self, recall: Recall, today: DayNumber) -> Size? {
 }
 
 // What's left of a level, this many days after the answer that put a question there.
-pub spec fn Ladder.faded(self, level: Int, days: Int) -> Int {
+internal spec fn Ladder.faded(self, level: Int, days: Int) -> Int {
   require 0 <= level <= @top()
 
   max(level - max(days - @interval_days[level], 0) / @fade_days, 0)
 }
 
 // The question's level, after fading.
-pub fn Ladder.level(self, recall: Recall, today: DayNumber) -> Level {
+internal fn Ladder.level(self, recall: Recall, today: DayNumber) -> Level {
   require @holds(recall)
   claim result <= @top()
   claim result == match recall {
@@ -64,7 +64,7 @@ pub fn Ladder.level(self, recall: Recall, today: DayNumber) -> Level {
   max(level - overdue / @fade_days, 0)
 }
 
-pub fn Ladder.after(self, recall: Recall, attempt: Attempt) -> Recall {
+internal fn Ladder.after(self, recall: Recall, attempt: Attempt) -> Recall {
   require @holds(recall)
   spec before = @level(recall, attempt.day)
   spec is_early = recall is :placed(level, day) and attempt.day < day + @interval_days[level]
@@ -109,7 +109,7 @@ pub proof fn neglect_never_helps(
 }
 
 // Replays one question's attempts by date. Those of the same day keep the order that they came in.
-pub fn Ladder.replay(self, attempts: [Attempt]) -> Recall {
+internal fn Ladder.replay(self, attempts: [Attempt]) -> Recall {
   claim result == @replayed(attempts)
   claim @holds(result)
   claim (result is :unanswered) == attempts.is_empty()
@@ -181,7 +181,7 @@ pub spec fn leading_up_to(above: [Attempt], day: Int, below: [Attempt]) -> [Atte
 }
 
 // What `replay` returns, for proofs that compare two histories.
-pub spec fn Ladder.replayed(self, attempts: [Attempt]) -> Recall {
+internal spec fn Ladder.replayed(self, attempts: [Attempt]) -> Recall {
   claim @holds(result) and (result is :unanswered) == (attempts.size == 0)
   claim if result is :placed(_, day) { attempts.any(each => each.day == day) }
 

@@ -4,7 +4,7 @@ import ./helpers { day }
 import ./ladder { Ladder }
 import ./mocks { Mock, Percent }
 import ./questions { Answer, Change, Question }
-import ./readiness { Report, Student }
+import ../readiness { Report, Student }
 import ./standings { Reason, Standing }
 import ./topics { Mastery, Topic }
 

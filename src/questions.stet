@@ -74,7 +74,7 @@ pub fn Question.accepts(self, choice: Str, today: Date) -> Bool {
 }
 
 // Marks the answers that count.
-pub fn Question.attempts(self, answers: [Answer], today: Date) -> List<Attempt> {
+internal fn Question.attempts(self, answers: [Answer], today: Date) -> List<Attempt> {
   claim result.size == answers.count(given => @counts(given, today))
   claim result == @marked(answers, today)
 
@@ -83,12 +83,12 @@ pub fn Question.attempts(self, answers: [Answer], today: Date) -> List<Attempt> 
     .map(given => Attempt { day: given.on.day_number(), is_right: @accepts(given.choice, today) })
 }
 
-pub spec fn Question.marked(self, answers: [Answer], today: Date) -> [Attempt] {
+internal spec fn Question.marked(self, answers: [Answer], today: Date) -> [Attempt] {
   answers.filter(given => @counts(given, today)).map(given => @mark(given))
 }
 
 // An answer is marked as it would have been on the day that it was given.
-pub spec fn Question.mark(self, given: Answer) -> Attempt {
+internal spec fn Question.mark(self, given: Answer) -> Attempt {
   Attempt { day: given.on.day_number(), is_right: @accepts(given.choice, given.on) }
 }
 

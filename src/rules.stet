@@ -6,7 +6,7 @@ import time { Date, DayNumber }
 import ./course { Course }
 import ./ladder { Ladder, Recall }
 import ./questions { Answer, Change, Question }
-import ./readiness { Student, assess }
+import ../readiness { Student, assess }
 import ./standings { Standing }
 
 // The student's report on that day gives the question this standing.

@@ -1,6 +1,12 @@
 #!/bin/sh
-# Runs the built program, $PROGRAM, on a large course and a long history. It starts in an empty folder.
+# Runs the built command on a large course and a long history. It starts in the project's folder.
 set -eu
+
+scratch=$(mktemp -d)
+trap 'rm -rf "$scratch"' EXIT
+PROGRAM=$scratch/readiness
+stet build src/readiness/main.stet -o "$PROGRAM"
+cd "$scratch"
 
 # 5,000 questions in 50 topics, each answered rightly on 100 days, with the newest answers first.
 awk 'BEGIN {

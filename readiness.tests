@@ -1,8 +1,8 @@
-import ./course { Requirements }
-import ./helpers { day }
-import ./ladder { Ladder }
-import ./questions { Change, Label, Question }
-import ./topics { Mastery }
+import ./src/course { Requirements }
+import ./src/helpers { day }
+import ./src/ladder { Ladder }
+import ./src/questions { Change, Label, Question }
+import ./src/topics { Mastery }
 
 fn school(take bank: List<Question>, take required: List<Label> = ["signs"]) -> Course {
   Course.new(

@@ -1,10 +1,10 @@
 // These tests run the real main on a simulated machine.
 import tasks
 import server/scenarios { CommandResult, run_command, write_file }
-import ./helpers { day }
+import ../helpers { day }
 
-const demo_course: [u8] = embed "../demo/course.json"
-const demo_student: [u8] = embed "../demo/student.json"
+const demo_course: [u8] = embed "../../demo/course.json"
+const demo_student: [u8] = embed "../../demo/student.json"
 
 fn with_demo(scene: fn()) {
   scenarios.run(main, autostart: false, () => {

@@ -1,11 +1,8 @@
 // The report as the command prints it.
 import printf
+import readiness { Course, Reason, Report, Standing, Topic }
 import time { Date }
 import unicode
-import ./course { Course }
-import ./readiness { Report }
-import ./standings { Reason, Standing }
-import ./topics { Topic }
 
 pub fn render(course: Course, report: Report, today: Date) -> Text {
   [

@@ -1,11 +1,37 @@
 // The library's entry point: `assess` says whether a student may book the theory test.
+pub module
+
 import json { Json }
 import time { Date }
-import ./course { Course }
-import ./mocks { Mock }
-import ./questions { Answer, Label }
-import ./standings { Standing }
-import ./topics { Topic }
+import ./src/course as courses
+import ./src/ladder
+import ./src/mocks
+import ./src/questions
+import ./src/standings
+import ./src/topics
+
+// What the instructor supplies.
+pub type Course = courses.Course
+pub type CourseProblem = courses.Problem
+pub type Requirements = courses.Requirements
+pub type Ladder = ladder.Ladder
+pub type Intervals = ladder.Intervals
+pub type Days = ladder.Days
+pub type Mastery = topics.Mastery
+pub type Percent = mocks.Percent
+pub type Question = questions.Question
+pub type Change = questions.Change
+pub type Changes = questions.Changes
+pub type Label = questions.Label
+
+// What a student has done.
+pub type Answer = questions.Answer
+pub type Mock = mocks.Mock
+
+// The parts of a report.
+pub type Topic = topics.Topic
+pub type Standing = standings.Standing
+pub type Reason = standings.Reason
 
 // The dates may be in any order, but entries of the same day go in the order that they happened.
 pub data Student is Json { answers: List<Answer>, mocks: List<Mock> }
@@ -26,9 +52,11 @@ pub UnknownQuestion is Shown {
   fn text(self) -> Text { "question {@id}, answered on {@on}, isn't in the course" }
 }
 
-pub fn Student.from_json(source: [u8]) -> Student { json.decode_strict<Student>(source) }
+pub fn Student.from_json(source: [u8]) -> Student fails json.Error {
+  json.decode_strict<Student>(source)
+}
 
-pub fn assess(course: Course, student: Student, today: Date) -> Report {
+pub fn assess(course: Course, student: Student, today: Date) -> Report fails UnknownQuestion {
   claim succeeds
     == student.answers.all(given => course.questions.any(each => each.id == given.question))
 

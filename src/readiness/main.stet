@@ -1,12 +1,11 @@
 // readiness COURSE STUDENT [--on DATE]
 import cli
 import io
+import readiness { Course, Student }
 import system
 import time { Date }
 import zone
-import ./course { Course }
 import ./printout
-import ./readiness { Student }
 
 // Says whether a student is ready to book the theory test, and what they should review.
 data Options {
