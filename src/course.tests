@@ -35,3 +35,10 @@ test "a bad value is refused, with its place" {
     == `"questions[1].changes": must be on different dates, oldest first`
   expect refusal("retired_on", "retired").contains("retired isn't allowed here")
 }
+
+test "a space of any kind around a name or an answer is refused" {
+  label = each("q1", "signs", "A", "D")
+  space = each(" ", "\u{a0}", "\u{202f}", "\u{3000}")
+  spaced = each("{space}{label}", "{label}{space}")
+  expect refusal(label, spaced).ends_with("can't be empty, or begin or end with a space")
+}
