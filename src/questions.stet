@@ -1,11 +1,12 @@
 // The instructor's questions, and which of a student's answers count toward them.
 import json { Json }
 import time { Date }
+import unicode
 import ./ladder { Attempt }
 
 // A stray space would make a second topic, or turn a right answer into a wrong one.
 pub type Label = Text
-  where not it.is_empty() and it == it.trim(), "can't be empty, or begin or end with a space"
+  where not it.is_empty() and it == unicode.trim(it), "can't be empty, or begin or end with a space"
 
 // From this date, `answer` is the right answer.
 pub data Change { on: Date, answer: Label }
