@@ -42,3 +42,17 @@ test "a space of any kind around a name or an answer is refused" {
   spaced = each("{space}{label}", "{label}{space}")
   expect refusal(label, spaced).ends_with("can't be empty, or begin or end with a space")
 }
+
+// Why a course is refused when its questions have these topics.
+fn refusal_of_topics(names: [Text]) -> Text {
+  bank = List.filled_by(names.size, at => Question { id: "q{at}", topic: names[at], answer: "A" })
+  usual = Course.from_json(valid)
+  _ = Course.new(usual.ladder, usual.mastery, usual.booking, bank) catch e { return "{e}" }
+  "accepted"
+}
+
+test "a question can't slip out of its topic by how the name was typed" {
+  retyped = each("Signs", "signs\u{200f}", "si\u{ad}gns")
+  expect refusal_of_topics(["signs", "towing", "signs", retyped])
+    == "questions q0 and q3 write the same topic in different ways"
+}
