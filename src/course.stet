@@ -4,6 +4,7 @@ import time { Date }
 import ./ladder { Ladder }
 import ./mocks { Percent }
 import ./questions { Label, Question }
+import ./spelling
 import ./topics { Mastery }
 
 pub data Requirements is Json {
@@ -21,6 +22,13 @@ pub type Course {
   // No question is listed twice.
   claim every j in 0..@questions.size {
     every i in 0..j { @questions[i].id != @questions[j].id }
+  }
+
+  // Topics that read the same are the same, so no question slips out of a required one.
+  claim every one in @questions {
+    every other in @questions {
+      if spelling.key(one.topic) == spelling.key(other.topic) { one.topic == other.topic }
+    }
   }
 
 pub type Problem = repeated_question(id: Text) | mastery_above_top(top: Int)

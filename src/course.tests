@@ -1,3 +1,5 @@
+import ./helpers { Typed }
+
 const valid = `{"ladder": {"interval_days": [1, 3], "fade_days": 7},`
   + `"mastery": {"level": 1, "percent": 80},`
   + `"booking": {"topics": ["signs"], "mock_run": 2, "mock_pass_percent": 86},`
@@ -55,4 +57,9 @@ test "a question can't slip out of its topic by how the name was typed" {
   retyped = each("Signs", "signs\u{200f}", "si\u{ad}gns")
   expect refusal_of_topics(["signs", "towing", "signs", retyped])
     == "questions q0 and q3 write the same topic in different ways"
+}
+
+test "topics are refused just when one word is typed in two ways" (typed: List<Typed>) {
+  is_consistent = typed.all(a => typed.all(b => a.word != b.word or a.text() == b.text()))
+  expect (refusal_of_topics(typed.map(each => each.text())) == "accepted") == is_consistent
 }
