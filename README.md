@@ -86,7 +86,8 @@ stated in [src/rules.stet](src/rules.stet), and on `assess` and the functions th
 - **Order.** Answers and mocks are taken by date, and one day's in the order listed.
 
 `assess` refuses a student only for an answer to a question that the course lacks. `Course.new`
-refuses only a repeated id or a mastery level above the top, and otherwise keeps what it's given.
+refuses just a repeated id, a topic that two questions write in different ways, and a mastery level
+above the top, and otherwise keeps what it's given.
 
 The proofs start at a `Course` and a `Student`, and stop at the `Report`. They don't say that a call
 never panics, or how long it takes.

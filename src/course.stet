@@ -25,18 +25,19 @@ pub type Course {
   }
 
   // Topics that read the same are the same, so no question slips out of a required one.
-  claim every one in @questions {
-    every other in @questions {
-      if spelling.key(one.topic) == spelling.key(other.topic) { one.topic == other.topic }
-    }
-  }
+  claim writes_topics_alike(@questions)
 
-pub type Problem = repeated_question(id: Text) | mastery_above_top(top: Int)
+pub type Problem =
+  | repeated_question(id: Text)
+  | retyped_topic(first: Text, second: Text)
+  | mastery_above_top(top: Int)
 
 pub Problem is Shown {
   fn text(self) -> Text {
     match self {
       :repeated_question(id) => "question {id} is listed twice"
+      :retyped_topic(first, second) =>
+        "questions {first} and {second} write the same topic in different ways"
       :mastery_above_top(top) => "the mastery level is above the ladder's top level, {top}"
     }
   }
@@ -49,7 +50,9 @@ pub fn Course.new(
   take questions: List<Question>,
 ) -> Course fails Problem {
   claim succeeds
-    == (mastery.level < ladder.interval_days.size and questions.all_distinct(each => each.id))
+    == (mastery.level < ladder.interval_days.size
+      and questions.all_distinct(each => each.id)
+      and writes_topics_alike(questions))
   claim if succeeds {
     result.ladder == ladder
       and result.mastery == mastery
@@ -59,6 +62,7 @@ pub fn Course.new(
 
   if mastery.level > ladder.top() { fail Problem.mastery_above_top(ladder.top()) }
   if repeated_id(questions) is some(id) { fail Problem.repeated_question(id) }
+  if retyped_topic(questions) is some(problem) { fail problem }
   Course { ladder, mastery, booking, questions }
 }
 
@@ -76,6 +80,31 @@ fn repeated_id(bank: [Question]) -> Text? {
   var seen = Set<Text>()
   for question in bank {
     if not seen.add(question.id) { return question.id }
+  }
+
+  none
+}
+
+spec fn writes_topics_alike(bank: [Question]) -> Bool {
+  every one in bank {
+    every other in bank {
+      if spelling.key(one.topic) == spelling.key(other.topic) { one.topic == other.topic }
+    }
+  }
+}
+
+fn retyped_topic(bank: [Question]) -> Problem? {
+  claim (result is none) == writes_topics_alike(bank)
+
+  var first_with = Map<Text, Int>()
+  for at, question in bank {
+    invariant every key, i in first_with { 0 <= i < at and spelling.key(bank[i].topic) == key }
+    invariant every each in bank[..at] {
+      first_with.get(spelling.key(each.topic)) is some(i) and bank[i].topic == each.topic
+    }
+
+    first = bank[first_with.get_or_insert(spelling.key(question.topic), at)]
+    if first.topic != question.topic { return :retyped_topic(first.id, question.id) }
   }
 
   none

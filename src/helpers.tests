@@ -8,20 +8,25 @@ pub fn day(number: Int) -> Date {
 
 // These all read differently, though some come close.
 pub table Word | text: Str {
-  road_signs | "road signs"
-  roads_igns | "roads igns"
-  pave       | "pave"
-  cobble     | "pavé"
-  mass       | "masse"
-  sizes      | "maße"
-  cyrillic_b | "б"
-  yield      | "δώσε προτεραιότητα"
+  road_signs   | "road signs"
+  roads_igns   | "roads igns"
+  pave         | "pave"
+  cobble       | "pavé"
+  mass         | "masse"
+  sizes        | "maße"
+  cyrillic_b   | "б"
+  yield        | "δώσε προτεραιότητα"
 }
 
 // Ways of typing or pasting a word that leave it the same word.
-pub type Quirk = capitals | loose_accents | no_break_space | double_space | invisible(Hidden, at: u8)
+pub type Quirk =
+  | capitals
+  | loose_accents
+  | no_break_space
+  | double_space
+  | invisible(Hidden, at: u8)
 
-pub table Hidden | char: Char {
+pub table Hidden   | char: Char {
   soft_hyphen      | '\u{ad}'
   zero_width_space | '\u{200b}'
   direction_mark   | '\u{200f}'
