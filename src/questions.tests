@@ -35,3 +35,13 @@ test "a question is retired from its own date" {
   expect speed_limit().is_in_use(day(29))
   expect not speed_limit().is_in_use(day(30))
 }
+
+fn is_right(take answer: Label, choice: Str) -> Bool {
+  Question { id: "limit", topic: "rules", answer }.accepts(choice, day(1))
+}
+
+test "a right choice is right in any alphabet, and whatever was pasted with it" {
+  expect is_right("A\u{200b}", "A")
+  expect is_right("pavé", "pave\u{301}")
+  expect is_right("Б", "б")
+}
