@@ -1,4 +1,4 @@
-import ./helpers { day }
+import ./helpers { Quirk, Typed, Word, day }
 
 fn speed_limit() -> Question {
   changes: Changes = [Change { on: day(10), answer: "B" }, Change { on: day(20), answer: "A" }]
@@ -44,4 +44,9 @@ test "a right choice is right in any alphabet, and whatever was pasted with it" 
   expect is_right("A\u{200b}", "A")
   expect is_right("pavé", "pave\u{301}")
   expect is_right("Б", "б")
+}
+
+test "a choice is right just when it's the answer's word" (answer: Typed, quirks: List<Quirk>) {
+  choice = Typed { word: each(Word.all), quirks }
+  expect is_right(answer.text(), choice.text()) == (choice.word == answer.word)
 }
