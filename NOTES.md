@@ -23,11 +23,11 @@
 6. Once a question's answer has changed, nothing that the student answered before then counts.
 
 ## Other rules
-- Choices match whatever their ASCII case. Ids and topics match exactly. None of them may be empty,
-  or begin or end with a space.
+- Ids, topics, answers and choices may not be empty, or begin or end with any kind of space.
 - Two texts *read the same* if they differ only in case, spacing, invisible characters or how an
   accent is encoded. A course is refused if two questions' topics read the same but aren't identical,
-  even if one of the questions is retired.
+  even if one of the questions is retired. Otherwise ids and topics match exactly.
+- A choice is right if it reads the same as the answer.
 - An answer to a question that the course lacks is refused, so retire a question instead of deleting it.
 - An unknown field, a repeated question id and a mastery level of 0 or above the top are refused.
 - A question's changes are listed oldest first, on different dates. Each one resets it, even if it

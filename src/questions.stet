@@ -3,6 +3,7 @@ import json { Json }
 import time { Date }
 import unicode
 import ./ladder { Attempt }
+import ./spelling
 
 // A stray space would make a second topic, or turn a right answer into a wrong one.
 pub type Label = Text
@@ -62,16 +63,16 @@ pub fn Question.counts(self, given: Answer, today: Date) -> Bool {
 
 pub fn Question.accepts(self, choice: Str, today: Date) -> Bool {
   claim if @changes.all(change => change.on > today) {
-    result == choice.equals_no_case_ascii(@answer)
+    result == spelling.read_the_same(choice, @answer)
   }
 
   claim every change in @changes {
     if change.on <= today and not @changes_between(change.on, today) {
-      result == choice.equals_no_case_ascii(change.answer)
+      result == spelling.read_the_same(choice, change.answer)
     }
   }
 
-  choice.equals_no_case_ascii(@latest_change(today)?.answer else @answer)
+  spelling.read_the_same(choice, @latest_change(today)?.answer else @answer)
 }
 
 // Marks the answers that count.

@@ -8,3 +8,9 @@ pub fn key(text: Str) -> Text {
   visible = unicode.split_where(text, unicode.is_default_ignorable).join("")
   unicode.fold_simple(unicode.nfd(unicode.words(visible).join(" ")))
 }
+
+pub fn read_the_same(one: Str, other: Str) -> Bool {
+  claim result == (key(one) == key(other))
+
+  one == other or key(one) == key(other)
+}

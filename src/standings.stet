@@ -93,6 +93,10 @@ pub fn replay(ladder: Ladder, bank: [Question], answers: [Answer], today: Date) 
   }
 
   by_question = answers.group_by(given => given.question)
+  prove every question in bank {
+    (by_question.get(question.id) else []) == answers.filter(given => given.question == question.id)
+  }
+
   bank.filter(question => question.is_in_use(today)).map(question => {
     standing(ladder, question, by_question.get(question.id) else [], today)
   })
