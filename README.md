@@ -89,8 +89,8 @@ stated in [src/rules.stet](src/rules.stet), and on `assess` and the functions th
 refuses just a repeated id, a topic that two questions write in different ways, and a mastery level
 above the top, and otherwise keeps what it's given.
 
-The proofs start at a `Course` and a `Student`, and stop at the `Report`. They don't say that a call
-never panics, or how long it takes.
+The proofs start at a `Course` and a `Student`, and stop at the `Report`. Only one goes further: no
+call of the library panics, even on damaged JSON. None says how much time or memory a call takes.
 
 **Checked at run time,** as the files are read: the limits on each value, such as an interval of at
 least a day, a score within its total, names with no space around them, and changes in date order.

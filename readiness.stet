@@ -1,6 +1,8 @@
 // The library's entry point: `assess` says whether a student may book the theory test.
 pub module
 
+must not panic
+
 import json { Json }
 import time { Date }
 import ./src/course as courses

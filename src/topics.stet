@@ -24,11 +24,13 @@ pub spec fn is_current(name: Str, all: [Standing], mastery: Mastery) -> Bool {
 }
 
 pub fn summarize(name: Str, all: [Standing], top: Level, mastery: Mastery) -> Topic {
+  proved require all.all(each => each.level <= top)
+
   claim result.name == name and result.is_current == is_current(name, all, mastery)
   claim result.questions == all.count(each => each.topic == name)
 
   // Each question is counted on exactly one level.
-  claim if all.all(each => each.level <= top) { result.by_level.sum() == result.questions }
+  claim result.by_level.sum() == result.questions
   claim result.by_level.size == top + 1
   claim every level, count in result.by_level {
     count == all.count(each => each.topic == name and each.level == level)
