@@ -14,6 +14,8 @@ pub table Word | text: Str {
   cobble       | "pavé"
   mass         | "masse"
   sizes        | "maße"
+  twenty_two   | "22"
+  two_squared  | "2²"
   cyrillic_b   | "б"
   yield        | "δώσε προτεραιότητα"
 }
