@@ -6,10 +6,19 @@
 - **May a mistake leave a student better off later?** Here it can. After a wrong answer the question
   is soon due again, so right answers that would have been early now count, and it starts to fade
   later. Booking can then be open on a day when it would be closed had every answer been right.
+  The alternative is to let an early right answer put off fading, though it raises nothing.
 - **When is a topic "current"?** Here, when the instructor's percentage of its questions stand on the
-  instructor's level or higher, after fading. A question that is due counts until it fades below it.
-- **What of a required topic with no questions in use?** Here it is never current, so a misspelled
-  or emptied topic keeps booking closed, and the report says why.
+  instructor's level or higher, after fading. A question that is due counts until it fades below it,
+  so booking can be open while reviews are overdue. The alternative is to count only resting questions.
+- **What of a required topic with no questions in use?** Here it is never current, so a topic that's
+  emptied, or misspelled in `booking.topics`, keeps booking closed, and the report says why.
+- **Should a course list all of its topics?** Here it doesn't, so a question tagged "sings" forms an
+  optional topic, shown in the report, and booking can open without it. A list would let it be refused.
+- **Should a failed mock with a later date hold booking back?** Here it's left out, so a mistyped year
+  can open booking, with only a line that counts such entries. The command could instead refuse dates
+  after the real today. A year that's mistyped as an earlier one would still go unnoticed.
+- **May a run of mocks be sat on one day?** Here it may, so one pass entered twice is a run of two.
+  The alternative is to count one pass a day, or to give each sitting an id.
 - **Do mock results change with time?** Here a result is a score. It doesn't expire, moves no
   question, and isn't marked again when a question is retired or its answer changes.
 
@@ -35,7 +44,7 @@
 - An answer given on the day of a change is marked against the new answer.
 - A question has no starting date, so one that's added counts in reports on earlier days too.
 - Answers and mocks dated after the report's day are left out, and the report says how many.
-- Several mocks on one day each count. Nothing is rounded up to a pass mark or a mastery percentage.
+- Nothing is rounded up to a pass mark or a mastery percentage.
 - A course may require no topics, or a run of no mocks.
 - The review list has every due question, required or not: lowest level first, then most overdue,
   then in the course's order.

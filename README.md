@@ -36,6 +36,9 @@ The instructor writes the course, as in [demo/course.json](demo/course.json):
 | `booking` | The `topics` that must be current, and a `mock_run` of latest mocks that must each reach `mock_pass_percent` |
 | `questions` | Each has an `id`, a `topic` and an `answer`, and may have dated `changes` and a `retired_on` date |
 
+When a question's answer changes, add to its `changes`. Editing `answer` instead marks all the old
+choices again, and resets nothing.
+
 Each student has a file of dated answers and mock scores, as in [demo/student.json](demo/student.json).
 Dates may be in any order, but list one day's entries in the order that they happened.
 
@@ -94,7 +97,9 @@ call of the library panics, even on damaged JSON. None says how much time or mem
 
 **Checked at run time,** as the files are read: the limits on each value, such as an interval of at
 least a day, a score within its total, names with no space around them, and changes in date order.
+Code that builds such a value itself panics if it's outside those limits.
 
-**Only tested:** reading the files, finding today's date, the order of the topics, the printout and
-the exit codes. The tests also compare whole reports with a day-by-day model, on generated ladders,
-mastery rules and booking requirements, and run the built command on 500,000 answers.
+**Only tested:** what's read from the files, which ways of typing a choice or a topic count as the
+same, finding today's date, the order of the topics, the printout and the exit codes. The tests also
+compare whole reports with a day-by-day model, on generated ladders, mastery rules and booking
+requirements, run the built command on 500,000 answers, and call the library from another project.

@@ -50,6 +50,20 @@ test "relearning after a wrong answer can outlast the same practice with no mist
   expect open_days(school([sign("stop")]), student) == [7, 8, 9, 10, 11, 12, 13, 14]
 }
 
+// NOTES.md asks the owner about each of these slips.
+test "a slip that leaves the files valid can open booking" {
+  misspelled = Question { ..sign("tram"), topic: "sings" }
+  expect assess(school([sign("stop"), misspelled]), diligent(), day(4)).may_book
+
+  course = school([sign("stop")])
+  var misdated = diligent()
+  misdated.mocks.push(Mock { on: day(4 + each(-365, 365)), score: 0, out_of: 50 })
+  expect assess(course, misdated, day(4)).may_book
+
+  pass = Mock { on: day(2), score: 43, out_of: 50 }
+  expect assess(course, Student { ..diligent(), mocks: [pass, pass] }, day(4)).may_book
+}
+
 test "a changed answer closes booking" {
   changed = Question { ..sign("stop"), changes: [Change { on: day(6), answer: "B" }] }
   expect open_days(school([changed]), diligent()) == [4, 5]
