@@ -178,4 +178,10 @@ proof fn current_topics_were_practised(course: Course, answers: [Answer], today:
       }
     }
   }
+
+  // A question only leaves level 0 by an answer that counts.
+  in_use = course.questions.filter(question => question.is_in_use(today))
+  prove every i, question in in_use {
+    if all[i].level > 0 { answers.any(given => question.counts(given, today)) }
+  }
 }

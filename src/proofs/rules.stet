@@ -14,7 +14,6 @@ proof fn reported_standing_follows(
   all = standings.replay(course.ladder, course.questions, student.answers, day)
   in_use = course.questions.filter(each => each.is_in_use(day))
   at = all.find(standing) else return
-  prove course.questions.has(in_use[at]) and in_use[at].id == question.id
   prove in_use[at] == question  // No two questions of a course share an id.
 }
 
