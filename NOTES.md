@@ -1,37 +1,35 @@
 # Notes
 
 ## Open questions about the spec
-- **Does an early right answer restart the interval?** Here it changes nothing. If it restarted the
-  interval, a student who practised every day would never climb.
-- **May a mistake leave a student better off later?** Here it can. After a wrong answer the question
-  is soon due again, so right answers that would have been early now count, and it starts to fade
-  later. Booking can then be open on a day when it would be closed had every answer been right.
-  The alternative is to let an early right answer put off fading, though it raises nothing.
-- **When is a topic "current"?** Here, when the instructor's percentage of its questions stand on the
-  instructor's level or higher, after fading. A question that is due counts until it fades below it,
-  so booking can be open while reviews are overdue. The alternative is to count only resting questions.
-- **What of a required topic with no questions in use?** Here it is never current, so a topic that's
-  emptied, or misspelled in `booking.topics`, keeps booking closed, and the report says why.
-- **Should a course list all of its topics?** Here it doesn't, so a question tagged "sings" forms an
-  optional topic, shown in the report, and booking can open without it. A list would let it be refused.
-- **Should a failed mock with a later date hold booking back?** Here it's left out, so a mistyped year
-  can open booking, with only a line that counts such entries. The command could instead refuse dates
-  after the real today. A year that's mistyped as an earlier one would still go unnoticed.
-- **May a run of mocks be sat on one day?** Here it may, so one pass entered twice is a run of two.
-  The alternative is to count one pass a day, or to give each sitting an id.
-- **Do mock results change with time?** Here a result is a score. It doesn't expire, moves no
-  question, and isn't marked again when a question is retired or its answer changes.
+None.
 
 ## Rules that must always hold
 1. Answering a question again before its interval has passed never raises its level.
 2. Booking opens only when every required topic is current and the required run of mock exams has
-   been passed.
+   been passed, on that many different days, with none of those passes too old.
 3. Each question sits on exactly one level.
 4. Retired questions count for nothing.
 5. A neglected question fades, and stays on the review list until it is answered.
 6. Once a question's answer has changed, nothing that the student answered before then counts.
+7. Entering a passed mock again, directly after itself, never lengthens the run.
+8. The run, the passes too old to count and the extra passes on the same day add up to the passes
+   since the latest failure.
+9. In a course that lists its optional topics, no question has a topic that the instructor didn't list.
 
 ## Other rules
+- An early right answer changes nothing: it neither restarts the interval nor puts off fading.
+- A mistake may leave a student better off later, since right answers that would have been early
+  then count.
+- A topic is current when the instructor's percentage of its questions are on the instructor's level
+  or higher, after fading, even while reviews are overdue.
+- A required topic with no questions in use keeps booking closed.
+- A mock is only a score. It moves no question and is never marked again.
+- Every failure ends the run, however old, and even on a day that has a pass. A pass listed after that
+  day's last failure starts a new run.
+- A pass that's too old is counted only as that, even if it shares its day with another.
+- `booking.optional_topics` changes nothing in a report. A name may be repeated in it, and is in both
+  lists only if it's written exactly as in `booking.topics`.
+- A null for `booking.mock_valid_days` or `booking.optional_topics` is refused. Leave the field out.
 - Ids, topics, answers and choices may not be empty, or begin or end with any kind of space.
 - Two texts *read the same* if they differ only in case, spacing, invisible characters or how an
   accent is encoded. A course is refused if two questions' topics read the same but aren't identical,
@@ -43,7 +41,7 @@
   keeps the same letter, since that option may have been reworded.
 - An answer given on the day of a change is marked against the new answer.
 - A question has no starting date, so one that's added counts in reports on earlier days too.
-- Answers and mocks dated after the report's day are left out, and the report says how many.
+- Answers and mocks dated after the report's day are left out and counted, failed mocks too.
 - Nothing is rounded up to a pass mark or a mastery percentage.
 - A course may require no topics, or a run of no mocks.
 - The review list has every due question, required or not: lowest level first, then most overdue,

@@ -37,7 +37,6 @@ test "a failed mock closes booking" {
   expect open_days(school([sign("stop")]), student) == [4, 5]
 }
 
-// NOTES.md asks the owner whether this is wanted.
 test "relearning after a wrong answer can outlast the same practice with no mistake" {
   var student = diligent()
   for on in [4, 5, 7] {
@@ -50,7 +49,6 @@ test "relearning after a wrong answer can outlast the same practice with no mist
   expect open_days(school([sign("stop")]), student) == [7, 8, 9, 10, 11, 12, 13, 14]
 }
 
-// NOTES.md asks the owner about each of these slips.
 test "a slip that leaves the files valid can open booking" {
   misspelled = Question { ..sign("tram"), topic: "sings" }
   expect assess(school([sign("stop"), misspelled]), diligent(), day(4)).may_book
