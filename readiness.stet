@@ -40,8 +40,9 @@ pub data Student is Json { answers: List<Answer>, mocks: List<Mock> }
 
 pub data Report {
   may_book: Bool,
-  topics: List<Topic>,  // The required ones first.
-  mock_run: Size,
+  topics: List<Topic>,    // The required ones first.
+  mock_run: Size,         // On how many different days a mock was passed since the latest failure.
+  passes_same_day: Size,  // The extra passes on those days, which aren't counted.
   standings: List<Standing>,
   review: List<Standing>,
   // How many answers and mocks were left out for their date. A mistyped year could hide a failure.
@@ -62,13 +63,16 @@ pub fn assess(course: Course, student: Student, today: Date) -> Report fails Unk
   claim succeeds
     == student.answers.all(given => course.questions.any(each => each.id == given.question))
 
-  // Booking opens exactly when every required topic is current and the run of mocks is long enough.
   claim if succeeds {
     result.standings == standings.replay(course.ladder, course.questions, student.answers, today)
-      and result.mock_run
-        == mocks.current_run(student.mocks, course.booking.mock_pass_percent, today)
   }
 
+  spec passes = mocks.current_run(student.mocks, course.booking.mock_pass_percent, today)
+  claim if succeeds {
+    result.mock_run == passes.days.size and result.passes_same_day == passes.same_day
+  }
+
+  // Booking opens exactly when every required topic is current and the run of mocks is long enough.
   claim if succeeds {
     result.may_book
       == (result.mock_run >= course.booking.mock_run and every name in course.booking.topics {
@@ -120,14 +124,15 @@ pub fn assess(course: Course, student: Student, today: Date) -> Report fails Unk
     topics.summarize(name, all, course.ladder.top(), course.mastery)
   })
 
-  mock_run = mocks.current_run(student.mocks, course.booking.mock_pass_percent, today)
-  may_book = mock_run >= course.booking.mock_run
+  run = mocks.current_run(student.mocks, course.booking.mock_pass_percent, today)
+  may_book = run.days.size >= course.booking.mock_run
     and summaries.all(topic => topic.is_current or not course.requires(topic.name))
 
   Report {
     may_book,
     topics: summaries,
-    mock_run,
+    mock_run: run.days.size,
+    passes_same_day: run.same_day,
     review: standings.review_list(all),
     standings: all,
     dated_later: count_later(course, student, today),

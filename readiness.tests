@@ -57,9 +57,12 @@ test "a slip that leaves the files valid can open booking" {
   var misdated = diligent()
   misdated.mocks.push(Mock { on: day(4 + each(-365, 365)), score: 0, out_of: 50 })
   expect assess(course, misdated, day(4)).may_book
+}
 
+test "one pass entered twice doesn't open booking" {
   pass = Mock { on: day(2), score: 43, out_of: 50 }
-  expect assess(course, Student { ..diligent(), mocks: [pass, pass] }, day(4)).may_book
+  report = assess(school([sign("stop")]), Student { ..diligent(), mocks: [pass, pass] }, day(4))
+  expect report is Report { may_book: false, mock_run: 1, passes_same_day: 1, .. }
 }
 
 test "a changed answer closes booking" {

@@ -9,7 +9,7 @@ import ./topics { Mastery }
 
 pub data Requirements is Json {
   topics: List<Label>,
-  mock_run: Size,  // How many of the latest mocks have to be passes.
+  mock_run: Size,  // On how many different days a mock has to be passed, with no failure since.
   mock_pass_percent: Percent,
 }
 

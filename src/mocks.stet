@@ -7,6 +7,12 @@ pub type Percent = Int where 1 <= it <= 100
 pub data Mock is Json { on: Date, score: u32, out_of: u32 }
   where out_of > 0 and score <= out_of, "out_of must be at least 1, and at least the score"
 
+// What became of the passes since the latest failure.
+pub data Run {
+  days: List<Date>,  // One pass counts for each of these.
+  same_day: Size,
+}
+
 pub fn Mock.passes(self, pass_percent: Percent) -> Bool {
   claim result == (Int(@score) * 100 / @out_of >= pass_percent)
 
@@ -26,22 +32,32 @@ fn sat_by(mocks: [Mock], today: Date) -> List<Mock> {
   mocks.filter(mock => mock.on <= today).sorted_by(mock => mock.on)
 }
 
-// Counts the passes since the last failure.
-pub fn current_run(mocks: [Mock], pass_percent: Percent, today: Date) -> Size {
+pub fn passes_since_failure(mocks: [Mock], pass_percent: Percent, today: Date) -> List<Mock> {
   spec sat = sat_by(mocks, today)
-  claim result <= sat.size
-  claim every i in sat.size - result..sat.size { sat[i].passes(pass_percent) }
-  claim result == sat.size or not sat[sat.size - result - 1].passes(pass_percent)
+  claim result.size <= sat.size and result == sat[sat.size - result.size..]
+  claim every pass in result { pass.passes(pass_percent) }
+  claim result.size == sat.size or not sat[sat.size - result.size - 1].passes(pass_percent)
 
   // Passes from before the day of a failure never make up for it.
   claim every failure in mocks {
     if failure.on <= today and not failure.passes(pass_percent) {
-      every i in sat.size - result..sat.size { failure.on <= sat[i].on }
+      every pass in result { failure.on <= pass.on }
     }
   }
 
   in_order = sat_by(mocks, today)
   last_failure =
-    in_order.find_last_where(mock => not mock.passes(pass_percent)) else return in_order.size
-  in_order.size - last_failure - 1
+    in_order.find_last_where(mock => not mock.passes(pass_percent)) else return in_order
+  in_order[last_failure + 1..]
+}
+
+pub fn current_run(mocks: [Mock], pass_percent: Percent, today: Date) -> Run {
+  spec since = passes_since_failure(mocks, pass_percent, today)
+  claim result.days.all_distinct(day => day)
+  claim every day: Date { result.days.has(day) == since.any(pass => pass.on == day) }
+  claim result.days.size + result.same_day == since.size
+
+  passes = passes_since_failure(mocks, pass_percent, today)
+  days = Set.of(passes.map(pass => pass.on)).keys()
+  Run { same_day: passes.size - days.size, days }
 }

@@ -1,7 +1,7 @@
 import ./helpers { day }
 
 fn sat(on: Int, score: u32) -> Mock { Mock { on: day(on), score, out_of: 50 } }
-fn run_of(mocks: [Mock]) -> Int { current_run(mocks, 86, day(10)) }
+fn run_of(mocks: [Mock]) -> Int { current_run(mocks, 86, day(10)).days.size }
 
 test "the pass mark itself passes, and nothing is rounded up to it" {
   expect sat(1, 43).passes(86)
@@ -24,4 +24,14 @@ test "mocks are taken by date, and ties in the order given" {
 
 test "a mock from the future neither adds to the run nor ends it" {
   expect run_of([sat(10, 50), sat(each(11, 900_000), each(0, 50))]) == 1
+}
+
+test "a day counts once, whatever its scores and wherever they're listed" {
+  expect current_run([sat(2, 50), sat(1, 43), sat(2, 44), sat(1, 43), sat(2, 50)], 86, day(10))
+    == Run { days: [day(1), day(2)], same_day: 3 }
+}
+
+test "extra passes from before a failure or from the future aren't reported" {
+  mocks = [sat(1, 50), sat(1, 50), sat(1, 0), sat(1, 50), sat(11, 50), sat(11, 50)]
+  expect current_run(mocks, 86, day(10)) == Run { days: [day(1)], same_day: 0 }
 }

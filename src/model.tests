@@ -90,17 +90,27 @@ fn World.live(self, id: Id, today: Int) -> Standing {
   Standing { question: id.name, topic: id.topic.name, level, due }
 }
 
-fn World.mock_run(self, today: Int) -> Size {
-  var run = 0
+data Tally { run: Size = 0, same_day: Size = 0 }
+
+fn World.tally(self, today: Int) -> Tally {
+  var tally = Tally {}
   for on in 1..=today {
+    var is_day_counted = false
     for sitting in @sittings {
-      if sitting.on == on {
-        run = if sitting.score * 100 / 3 >= @pass_percent { run + 1 } else { 0 }
+      if sitting.on != on { continue }
+      if sitting.score * 100 / 3 < @pass_percent {
+        tally = Tally {}
+        is_day_counted = false
+      } else if is_day_counted {
+        tally.same_day += 1
+      } else {
+        tally.run += 1
+        is_day_counted = true
       }
     }
   }
 
-  run
+  tally
 }
 
 fn World.topic(self, subject: Subject, all: [Standing]) -> Topic {
@@ -139,15 +149,17 @@ fn in_review_order(all: [Standing], today: Int) -> List<Standing> {
 fn World.report(self, today: Int) -> Report {
   in_use = @in_use(today)
   all = in_use.map(id => @live(id, today))
+  tally = @tally(today)
   var subjects = List<Subject>()
   for subject in @required { _ = subjects.push_unique(subject) }
   for id in in_use { _ = subjects.push_unique(id.topic) }
 
   Report {
-    may_book: @mock_run(today) >= @run_needed
+    may_book: tally.run >= @run_needed
       and @required.all(subject => @topic(subject, all).is_current),
     topics: subjects.map(subject => @topic(subject, all)),
-    mock_run: @mock_run(today),
+    mock_run: tally.run,
+    passes_same_day: tally.same_day,
     review: in_review_order(all, today),
     standings: all,
     dated_later: @replies.count(reply => reply.on > today and in_use.has(reply.id))

@@ -113,3 +113,54 @@ test "a damaged file causes no panic or hang" (is_student: Bool, position: u16, 
     () => printed_size(files) catch _ { 0 },
   )
 }
+
+// A course that requires "signs" and a run of two, with these further booking fields and questions.
+fn small_course(fields: [Text] = [], questions: [Text] = []) -> Text {
+  `{"ladder": {"interval_days": [1, 14], "fade_days": 7}, "mastery": {"level": 1, "percent": 100},`
+    + `"booking": {"topics": ["signs"], "mock_run": 2, "mock_pass_percent": 86`
+    + fields.map(field => ", {field}").join("")
+    + `}, "questions": [{"id": "stop", "topic": "signs", "answer": "A"}`
+    + questions.map(question => ", {question}").join("")
+    + `]}`
+}
+
+fn pass(on: Str) -> Text { `{"on": "` + on + `", "score": 45, "out_of": 50}` }
+fn failure(on: Str) -> Text { `{"on": "` + on + `", "score": 30, "out_of": 50}` }
+
+// Runs the command for a student who has mastered "stop", and has sat these mocks.
+fn run_with(course: Str, mocks: [Text], on: Str = "2027-01-07") -> CommandResult {
+  answers = `[{"on": "2027-01-04", "question": "stop", "choice": "A"}]`
+  write_file("course", course)
+  write_file("student", `{"answers": ` + answers + `, "mocks": [` + mocks.join(",") + `]}`)
+  run_command("course student --on {on}")
+}
+
+// The lines of the printout, up to the first blank one.
+fn verdict(ran: CommandResult) -> List<Text> {
+  expect ran.exit_code == 0 and ran.stderr == ""
+  ran.stdout.cut_text("\n\n").0.lines().map(line => "{line}")
+}
+
+test "two passes on one day are a run of one" with scenarios {
+  scenarios.run(main, autostart: false, () => {
+    expect verdict(run_with(small_course(), [pass("2027-01-06"), pass("2027-01-06")])) == [
+      "Booking is closed on 2027-01-07.",
+      "- Mocks passed in a row: 1 (needs 2)",
+      "- Extra passes on the same day, not counted: 1",
+    ]
+  })
+}
+
+test "a day with a failure counts only if a pass is listed after it" with scenarios {
+  (first, last) = (pass("2027-01-04"), pass("2027-01-06"))
+  (passed, failed) = (pass("2027-01-05"), failure("2027-01-05"))
+  scenarios.run(main, autostart: false, () => {
+    expect verdict(run_with(small_course(), [first, failed, passed, passed, last])) == [
+      "Booking is open on 2027-01-07.",
+      "- Mocks passed in a row: 2 (needs 2)",
+      "- Extra passes on the same day, not counted: 1",
+    ]
+    expect verdict(run_with(small_course(), [first, passed, passed, failed, last]))
+      == ["Booking is closed on 2027-01-07.", "- Mocks passed in a row: 1 (needs 2)"]
+  })
+}
