@@ -40,9 +40,11 @@ pub data Student is Json { answers: List<Answer>, mocks: List<Mock> }
 
 pub data Report {
   may_book: Bool,
-  topics: List<Topic>,    // The required ones first.
-  mock_run: Size,         // On how many different days a mock was passed since the latest failure.
-  passes_same_day: Size,  // The extra passes on those days, which aren't counted.
+  topics: List<Topic>,  // The required ones first.
+  // These three add up to the passes since the latest failure. The run counts one pass a day.
+  mock_run: Size,
+  passes_too_old: Size,
+  passes_same_day: Size,
   standings: List<Standing>,
   review: List<Standing>,
   // How many answers and mocks were left out for their date. A mistyped year could hide a failure.
@@ -67,9 +69,13 @@ pub fn assess(course: Course, student: Student, today: Date) -> Report fails Unk
     result.standings == standings.replay(course.ladder, course.questions, student.answers, today)
   }
 
-  spec passes = mocks.current_run(student.mocks, course.booking.mock_pass_percent, today)
+  spec passes = mocks.current_run(
+    student.mocks, course.booking.mock_pass_percent, course.booking.mock_valid_days, today,
+  )
   claim if succeeds {
-    result.mock_run == passes.days.size and result.passes_same_day == passes.same_day
+    result.mock_run == passes.days.size
+      and result.passes_too_old == passes.too_old
+      and result.passes_same_day == passes.same_day
   }
 
   // Booking opens exactly when every required topic is current and the run of mocks is long enough.
@@ -124,7 +130,9 @@ pub fn assess(course: Course, student: Student, today: Date) -> Report fails Unk
     topics.summarize(name, all, course.ladder.top(), course.mastery)
   })
 
-  run = mocks.current_run(student.mocks, course.booking.mock_pass_percent, today)
+  run = mocks.current_run(
+    student.mocks, course.booking.mock_pass_percent, course.booking.mock_valid_days, today,
+  )
   may_book = run.days.size >= course.booking.mock_run
     and summaries.all(topic => topic.is_current or not course.requires(topic.name))
 
@@ -132,6 +140,7 @@ pub fn assess(course: Course, student: Student, today: Date) -> Report fails Unk
     may_book,
     topics: summaries,
     mock_run: run.days.size,
+    passes_too_old: run.too_old,
     passes_same_day: run.same_day,
     review: standings.review_list(all),
     standings: all,

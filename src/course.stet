@@ -1,17 +1,21 @@
 // All that the instructor supplies, checked as a whole.
 import json { Json }
 import time { Date }
-import ./ladder { Ladder }
+import ./ladder { Days, Ladder }
 import ./mocks { Percent }
 import ./questions { Label, Question }
 import ./spelling
 import ./topics { Mastery }
 
-pub data Requirements is Json {
+pub data Requirements {
   topics: List<Label>,
   mock_run: Size,  // On how many different days a mock has to be passed, with no failure since.
   mock_pass_percent: Percent,
+  mock_valid_days: Days? = none,  // For how many days after it was sat a pass still counts.
 }
+
+// A null is refused, since it would quietly turn off a check that the file seems to have.
+Requirements is Json { null_is_none = false }
 
 pub type Course {
   pub readonly ladder: Ladder,

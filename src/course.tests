@@ -38,6 +38,14 @@ test "a bad value is refused, with its place" {
   expect refusal("retired_on", "retired").contains("retired isn't allowed here")
 }
 
+test "a pass is valid for a whole number of days, and at least one" {
+  expect refusal("86", `86, "mock_valid_days": 1`) == "accepted"
+  expect refusal("86", `86, "mock_valid_days": ` + each("0", "-1"))
+    == `"booking.mock_valid_days": must be at least one day`
+  expect refusal("86", `86, "mock_valid_days": ` + each("1.5", `"30"`, "null"))
+    .starts_with(`"booking.mock_valid_days": `)
+}
+
 test "a space of any kind around a name or an answer is refused" {
   label = each("q1", "signs", "A", "D")
   space = each(" ", "\u{a0}", "\u{202f}", "\u{3000}")

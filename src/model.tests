@@ -35,6 +35,7 @@ data World {
   required: List<Subject>,
   run_needed: Few,
   pass_percent: Percent,
+  valid_days: Day?,
   changes: List<Reply>,
   retirements: List<(Id, Day)>,
   replies: List<Reply>,
@@ -90,7 +91,7 @@ fn World.live(self, id: Id, today: Int) -> Standing {
   Standing { question: id.name, topic: id.topic.name, level, due }
 }
 
-data Tally { run: Size = 0, same_day: Size = 0 }
+data Tally { run: Size = 0, too_old: Size = 0, same_day: Size = 0 }
 
 fn World.tally(self, today: Int) -> Tally {
   var tally = Tally {}
@@ -101,6 +102,8 @@ fn World.tally(self, today: Int) -> Tally {
       if sitting.score * 100 / 3 < @pass_percent {
         tally = Tally {}
         is_day_counted = false
+      } else if @valid_days is some(days) and today > on + days {
+        tally.too_old += 1
       } else if is_day_counted {
         tally.same_day += 1
       } else {
@@ -159,6 +162,7 @@ fn World.report(self, today: Int) -> Report {
       and @required.all(subject => @topic(subject, all).is_current),
     topics: subjects.map(subject => @topic(subject, all)),
     mock_run: tally.run,
+    passes_too_old: tally.too_old,
     passes_same_day: tally.same_day,
     review: in_review_order(all, today),
     standings: all,
@@ -191,6 +195,7 @@ fn World.assess(self, ids: [Id], today: Int) -> Report {
       topics: @required.map(subject => subject.name),
       mock_run: @run_needed,
       mock_pass_percent: @pass_percent,
+      mock_valid_days: @valid_days.map(days => days),
     },
     ids.map(id => @question(id)),
   )

@@ -164,3 +164,45 @@ test "a day with a failure counts only if a pass is listed after it" with scenar
       == ["Booking is closed on 2027-01-07.", "- Mocks passed in a row: 1 (needs 2)"]
   })
 }
+
+test "booking closes on the day after a pass last counts" with scenarios {
+  course = small_course([`"mock_valid_days": 30`])
+  mocks = [pass("2026-12-08"), pass("2027-01-06")]
+  scenarios.run(main, autostart: false, () => {
+    expect verdict(run_with(course, mocks))
+      == ["Booking is open on 2027-01-07.", "- Mocks passed in a row: 2 (needs 2)"]
+    expect verdict(run_with(course, mocks, "2027-01-08")) == [
+      "Booking is closed on 2027-01-08.",
+      "- Mocks passed in a row: 1 (needs 2)",
+      "- Passes too old to count: 1",
+    ]
+    expect verdict(run_with(course, mocks + [pass("2027-01-08")], "2027-01-08")) == [
+      "Booking is open on 2027-01-08.",
+      "- Mocks passed in a row: 2 (needs 2)",
+      "- Passes too old to count: 1",
+    ]
+  })
+}
+
+test "what wasn't counted is printed directly under the run" with scenarios {
+  course =
+    small_course([`"mock_valid_days": 30`], [`{"id": "yield", "topic": "signs", "answer": "A"}`])
+  dates = ["2017-03-01", "2017-03-01", "2017-03-02", "2027-01-06", "2027-01-06"]
+  scenarios.run(main, autostart: false, () => {
+    expect verdict(run_with(course, dates.map(on => pass(on)) + [failure("2072-01-07")])) == [
+      "Booking is closed on 2027-01-07.",
+      "- Mocks passed in a row: 1 (needs 2)",
+      "- Passes too old to count: 3",
+      "- Extra passes on the same day, not counted: 1",
+      "- signs: 1 more to master",
+      "Answers and mocks with a later date, not counted: 1",
+    ]
+  })
+}
+
+test "a course whose passes are valid for no days is refused" with scenarios {
+  scenarios.run(main, autostart: false, () => {
+    expect run_with(small_course([`"mock_valid_days": 0`]), [])
+      == refused(`course: "booking.mock_valid_days": must be at least one day`)
+  })
+}

@@ -15,6 +15,10 @@ pub fn render(course: Course, report: Report, today: Date) -> Text {
 fn verdict(course: Course, report: Report, today: Date) -> Text {
   var text = "Booking is {if report.may_book { "open" } else { "closed" }} on {today}.\n"
   text.add("- Mocks passed in a row: {report.mock_run} (needs {course.booking.mock_run})\n")
+  if report.passes_too_old > 0 {
+    text.add("- Passes too old to count: {report.passes_too_old}\n")
+  }
+
   if report.passes_same_day > 0 {
     text.add("- Extra passes on the same day, not counted: {report.passes_same_day}\n")
   }
