@@ -9,6 +9,7 @@ import ./topics { Mastery }
 
 pub data Requirements {
   topics: List<Label>,
+  optional_topics: List<Label>? = none,  // Without this list, a question may have any topic.
   mock_run: Size,  // On how many different days a mock has to be passed, with no failure since.
   mock_pass_percent: Percent,
   mock_valid_days: Days? = none,  // For how many days after it was sat a pass still counts.
@@ -31,8 +32,17 @@ pub type Course {
   // Topics that read the same are the same, so no question slips out of a required one.
   claim writes_topics_alike(@questions)
 
+  // If the optional topics are listed, each question's topic is in exactly one of the two lists.
+  claim if @booking.optional_topics is some(optional) {
+    every question in @questions {
+      @booking.topics.has(question.topic) != optional.has(question.topic)
+    }
+  }
+
 pub type Problem =
   | repeated_question(id: Text)
+  | required_and_optional(topic: Text)
+  | unlisted_topic(question: Text, topic: Text)
   | retyped_topic(first: Text, second: Text)
   | mastery_above_top(top: Int)
 
@@ -40,6 +50,9 @@ pub Problem is Shown {
   fn text(self) -> Text {
     match self {
       :repeated_question(id) => "question {id} is listed twice"
+      :required_and_optional(topic) =>
+        "topic {topic} is in both booking.topics and booking.optional_topics"
+      :unlisted_topic(question, topic) => "question {question} has the topic {topic}, which isn't in booking.topics or booking.optional_topics"
       :retyped_topic(first, second) =>
         "questions {first} and {second} write the same topic in different ways"
       :mastery_above_top(top) => "the mastery level is above the ladder's top level, {top}"
@@ -56,6 +69,7 @@ pub fn Course.new(
   claim succeeds
     == (mastery.level < ladder.interval_days.size
       and questions.all_distinct(each => each.id)
+      and booking.lists_topics_of(questions)
       and writes_topics_alike(questions))
   claim if succeeds {
     result.ladder == ladder
@@ -66,6 +80,9 @@ pub fn Course.new(
 
   if mastery.level > ladder.top() { fail Problem.mastery_above_top(ladder.top()) }
   if repeated_id(questions) is some(id) { fail Problem.repeated_question(id) }
+
+  // The lists come first, since they can tell which of two spellings is the wrong one.
+  if listing_problem(booking, questions) is some(problem) { fail problem }
   if retyped_topic(questions) is some(problem) { fail problem }
   Course { ladder, mastery, booking, questions }
 }
@@ -87,6 +104,26 @@ fn repeated_id(bank: [Question]) -> Text? {
   }
 
   none
+}
+
+spec fn Requirements.lists_topics_of(self, bank: [Question]) -> Bool {
+  optional = @optional_topics else return true
+  optional.all(name => not @topics.has(name))
+    and bank.all(question => @topics.has(question.topic) or optional.has(question.topic))
+}
+
+fn listing_problem(booking: Requirements, bank: [Question]) -> Problem? {
+  claim (result is none) == booking.lists_topics_of(bank)
+
+  optional = try booking.optional_topics
+  required = Set.of(booking.topics)
+  if optional.first_where(name => required.has(name)) is some(name) {
+    return :required_and_optional(name)
+  }
+
+  listed = Set.of(booking.topics + optional)
+  stray = try bank.first_where(question => not listed.has(question.topic))
+  :unlisted_topic(stray.id, stray.topic)
 }
 
 spec fn writes_topics_alike(bank: [Question]) -> Bool {

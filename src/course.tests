@@ -54,10 +54,11 @@ test "a space of any kind around a name or an answer is refused" {
 }
 
 // Why a course is refused when its questions have these topics.
-fn refusal_of_topics(names: [Text]) -> Text {
+fn refusal_of_topics(names: [Text], optional_topics: List<Label>? = none) -> Text {
   bank = List.filled_by(names.size, at => Question { id: "q{at}", topic: names[at], answer: "A" })
   usual = Course.from_json(valid)
-  _ = Course.new(usual.ladder, usual.mastery, usual.booking, bank) catch e { return "{e}" }
+  booking = Requirements { ..usual.booking, optional_topics }
+  _ = Course.new(usual.ladder, usual.mastery, booking, bank) catch e { return "{e}" }
   "accepted"
 }
 
@@ -70,4 +71,30 @@ test "a question can't slip out of its topic by how the name was typed" {
 test "topics are refused just when one word is typed in two ways" (typed: List<Typed>) {
   is_consistent = typed.all(a => typed.all(b => a.word != b.word or a.text() == b.text()))
   expect (refusal_of_topics(typed.map(each => each.text())) == "accepted") == is_consistent
+}
+
+test "the first question with an unlisted topic is named, even if that reads as a listed one" {
+  stray = each("sings", "Signs", "Towing", "signs\u{200f}")
+  expect refusal_of_topics(["signs", "towing", stray, "parking"], ["towing"])
+    == "question q2 has the topic {stray}, which isn't in booking.topics or booking.optional_topics"
+}
+
+test "a topic in both lists is refused, even if it has no questions" {
+  expect refusal_of_topics([], ["towing", "signs"])
+    == "topic signs is in both booking.topics and booking.optional_topics"
+}
+
+test "an optional topic may be repeated or unused" {
+  expect refusal_of_topics(["signs", "towing"], ["towing", "towing", "Signs"]) == "accepted"
+}
+
+test "listing a second way to write a required topic doesn't let a question slip out of it" {
+  expect refusal_of_topics(["signs", "Signs"], ["Signs"])
+    == "questions q0 and q1 write the same topic in different ways"
+}
+
+test "the optional topics have to be a list of names" {
+  expect refusal("86", `86, "optional_topics": []`) == "accepted"
+  expect refusal("86", `86, "optional_topics": ` + each("null", `"towing"`, `[""]`, `["towing "]`))
+    .starts_with(`"booking.optional_topics`)
 }

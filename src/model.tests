@@ -3,7 +3,7 @@ import ./course { Course, Requirements }
 import ./helpers { day }
 import ./ladder { Ladder }
 import ./mocks { Mock, Percent }
-import ./questions { Answer, Change, Question }
+import ./questions { Answer, Change, Label, Question }
 import ../readiness { Report, Student }
 import ./standings { Reason, Standing }
 import ./topics { Mastery, Topic }
@@ -33,6 +33,7 @@ data World {
   mastery_level: Span,
   mastery_percent: Percent,
   required: List<Subject>,
+  lists_optional: Bool,
   run_needed: Few,
   pass_percent: Percent,
   valid_days: Day?,
@@ -188,11 +189,14 @@ fn World.question(self, id: Id) -> Question {
 
 // Runs the real library, as if only these questions had ever existed.
 fn World.assess(self, ids: [Id], today: Int) -> Report {
+  optional: List<Label> =
+    Subject.all.reversed().filter(each => not @required.has(each)).map(each => each.name)
   school = Course.new(
     Ladder { interval_days: @intervals.map(days => days), fade_days: @fade_days },
     @mastery(),
     Requirements {
       topics: @required.map(subject => subject.name),
+      optional_topics: if @lists_optional { optional } else { none },
       mock_run: @run_needed,
       mock_pass_percent: @pass_percent,
       mock_valid_days: @valid_days.map(days => days),

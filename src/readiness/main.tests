@@ -206,3 +206,46 @@ test "a course whose passes are valid for no days is refused" with scenarios {
       == refused(`course: "booking.mock_valid_days": must be at least one day`)
   })
 }
+
+fn run_of_two() -> List<Text> { [pass("2027-01-05"), pass("2027-01-06")] }
+
+test "a misspelled topic is refused if the course lists its topics" with scenarios {
+  retirement = each("", `, "retired_on": "2027-01-01"`)
+  misspelled = `{"id": "yield", "topic": "sings", "answer": "A"` + retirement + `}`
+  scenarios.run(main, autostart: false, () => {
+    expect run_with(small_course([`"optional_topics": []`], [misspelled]), run_of_two()) == refused(
+      "course: question yield has the topic sings, "
+        + "which isn't in booking.topics or booking.optional_topics"
+    )
+    expect verdict(run_with(small_course([], [misspelled]), run_of_two()))
+      == ["Booking is open on 2027-01-07.", "- Mocks passed in a row: 2 (needs 2)"]
+  })
+}
+
+test "listing the optional topics changes nothing in the printout" with scenarios {
+  trailer = `{"id": "trailer", "topic": "towing", "answer": "A"}`
+  listing = small_course([`"optional_topics": ["first aid", "towing"]`], [trailer])
+  course = each(listing, small_course([], [trailer]))
+  expected = """
+    Booking is open on 2027-01-07.
+    - Mocks passed in a row: 2 (needs 2)
+
+    Topic   Required  Mastered  Levels 0-1  Status
+    signs   yes       1 of 1    0 1         current
+    towing  no        0 of 1    1 0         1 more to master
+
+    To review  Topic   Level  Why
+    trailer    towing  0      never answered
+
+    """
+  scenarios.run(main, autostart: false, () => {
+    expect run_with(course, run_of_two()) == CommandResult { stdout: expected }
+  })
+}
+
+test "a topic that's both required and optional is refused by name" with scenarios {
+  scenarios.run(main, autostart: false, () => {
+    expect run_with(small_course([`"optional_topics": ["signs"]`]), run_of_two())
+      == refused("course: topic signs is in both booking.topics and booking.optional_topics")
+  })
+}
