@@ -78,6 +78,12 @@ pub fn assess(course: Course, student: Student, today: Date) -> Report fails Unk
       and result.passes_same_day == passes.same_day
   }
 
+  // Every pass since the latest failure is accounted for.
+  claim if succeeds {
+    result.mock_run + result.passes_too_old + result.passes_same_day
+      == mocks.passes_since_failure(student.mocks, course.booking.mock_pass_percent, today).size
+  }
+
   // Booking opens exactly when every required topic is current and the run of mocks is long enough.
   claim if succeeds {
     result.may_book

@@ -76,3 +76,20 @@ pub fn current_run(mocks: [Mock], pass_percent: Percent, valid_days: Days?, toda
   days = Set.of(recent.map(pass => pass.on)).keys()
   Run { too_old: passes.size - recent.size, same_day: recent.size - days.size, days }
 }
+
+// A day has a pass since the latest failure if it ended with a pass, and none has been failed
+// since.
+pub proof fn day_is_since_failure(mocks: [Mock], pass_percent: Percent, day: Date, today: Date) {
+  claim passes_since_failure(mocks, pass_percent, today).any(pass => pass.on == day)
+    == (day <= today
+      and mocks.last_where(mock => mock.on == day) is some(last)
+      and last.passes(pass_percent)
+      and not mocks.any(mock => day < mock.on <= today and not mock.passes(pass_percent)))
+
+  sorting_keeps_the_last_of_a_day(sat_by(mocks, today), mocks.filter(mock => mock.on <= today), day)
+}
+
+proof fn sorting_keeps_the_last_of_a_day(sat: [Mock], listed: [Mock], day: Date) {
+  require keeps_ties(sat, listed, (a, b) => a.on < b.on)
+  claim sat.last_where(mock => mock.on == day) == listed.last_where(mock => mock.on == day)
+}

@@ -1,10 +1,11 @@
 // The rules of NOTES.md that are proved of the reports that `assess` returns. Nothing here is run.
-// Rule 2, on booking, is claimed by `assess` itself.
+// `assess` itself claims rule 8 and the topics of rule 2, and Course claims rule 9.
 part proofs/rules
 
 import time { Date, DayNumber }
-import ./course { Course }
+import ./course { Course, Requirements }
 import ./ladder { Ladder, Recall }
+import ./mocks { Mock }
 import ./questions { Answer, Change, Question }
 import ../readiness { Student, assess }
 import ./standings { Standing }
@@ -233,4 +234,72 @@ pub proof fn answers_before_a_change_count_for_nothing(
 
 spec fn answers_since(answers: [Answer], question: Question, day: Date) -> [Answer] {
   answers.filter(given => given.question == question.id and given.on >= day)
+}
+
+// Whether a day counts toward the run, going by the mocks as they're listed.
+spec fn is_in_run(day: Date, booking: Requirements, listed: [Mock], today: Date) -> Bool {
+  last = listed.last_where(mock => mock.on == day) else return false
+  day <= today
+    and last.passes(booking.mock_pass_percent)
+    and not listed.any(
+      mock => day < mock.on <= today and not mock.passes(booking.mock_pass_percent)
+    )
+    and not (booking.mock_valid_days is some(days) and today.day_number() > day.day_number() + days)
+}
+
+spec fn days_in_run(booking: Requirements, listed: [Mock], today: Date) -> [Date] {
+  claim result.all_distinct(day => day)
+  claim every day: Date { result.has(day) == is_in_run(day, booking, listed, today) }
+
+  different_days(listed).filter(day => is_in_run(day, booking, listed, today))
+}
+
+// Rule 2. The run is made of different days, with none too old and no failure since.
+pub proof fn booking_takes_passes_on_different_days(course: Course, student: Student, today: Date) {
+  spec days = days_in_run(course.booking, student.mocks, today)
+
+  claim if assess(course, student, today) returns report { report.mock_run == days.size }
+  claim if assess(course, student, today) returns report and report.may_book {
+    days.size >= course.booking.mock_run
+  }
+
+  run_has_the_days_that_count(course.booking, student.mocks, today)
+}
+
+// Rule 7. `doubled` has the pass at this index twice in a row.
+pub proof fn doubled_pass_never_lengthens_the_run(
+  course: Course,
+  student: Student,
+  doubled: Student,
+  at: Int,
+  today: Date,
+) {
+  require 0 <= at < student.mocks.size, student.mocks[at].passes(course.booking.mock_pass_percent)
+  require doubled.mocks == student.mocks[..at + 1] + student.mocks[at..]
+
+  claim if assess(course, student, today) returns once
+      and assess(course, doubled, today) returns twice {
+    twice.mock_run == once.mock_run
+  }
+
+  booking_takes_passes_on_different_days(course, student, today)
+  booking_takes_passes_on_different_days(course, doubled, today)
+  doubling_adds_no_day(course.booking, student.mocks, at, today)
+}
+
+// The list of optional topics only decides whether a course is accepted.
+pub proof fn optional_topics_change_no_report(
+  course: Course,
+  unlisted: Course,
+  student: Student,
+  today: Date,
+) {
+  require unlisted.booking == Requirements { ..course.booking, optional_topics: none }
+  require unlisted.ladder == course.ladder, unlisted.mastery == course.mastery
+  require unlisted.questions == course.questions
+
+  claim if assess(course, student, today) returns report
+      and assess(unlisted, student, today) returns other {
+    report == other
+  }
 }

@@ -252,3 +252,48 @@ proof fn same_later_answers_when_pruned(
   claim kept.count(given => given.on > today and pruned.has_in_use(given.question, today))
     == answers.count(given => given.on > today and course.has_in_use(given.question, today))
 }
+
+spec fn different_days(listed: [Mock]) -> [Date] {
+  claim result.all_distinct(day => day)
+  claim every day: Date { result.has(day) == listed.any(mock => mock.on == day) }
+
+  last = listed.last() else return []
+  rest = different_days(listed[..listed.size - 1])
+  if rest.has(last.on) { rest } else { rest + [last.on] }
+}
+
+proof fn run_has_the_days_that_count(booking: Requirements, listed: [Mock], today: Date) {
+  spec days = days_in_run(booking, listed, today)
+  spec percent = booking.mock_pass_percent
+  claim mocks.current_run(listed, percent, booking.mock_valid_days, today).days.size == days.size
+
+  if mocks.current_run(listed, percent, booking.mock_valid_days, today) returns run {
+    prove every day: Date { run.days.has(day) == days.has(day) } by {
+      mocks.day_is_since_failure(listed, percent, day, today)
+    }
+
+    same_days_same_size(run.days, days)
+  }
+}
+
+proof fn doubling_adds_no_day(booking: Requirements, listed: [Mock], at: Int, today: Date) {
+  require 0 <= at < listed.size
+
+  spec doubled = listed[..at + 1] + listed[at..]
+  claim days_in_run(booking, doubled, today).size == days_in_run(booking, listed, today).size
+
+  prove every day: Date {
+    is_in_run(day, booking, doubled, today) == is_in_run(day, booking, listed, today)
+  }
+
+  same_days_same_size(days_in_run(booking, doubled, today), days_in_run(booking, listed, today))
+}
+
+proof fn same_days_same_size(one: [Date], other: [Date]) {
+  require one.all_distinct(day => day), other.all_distinct(day => day)
+  require every day: Date { one.has(day) == other.has(day) }
+  claim one.size == other.size
+
+  pigeonhole(one, day => day, other)
+  pigeonhole(other, day => day, one)
+}
