@@ -18,21 +18,28 @@ fn main() {
   course = Course.new(
     Ladder { interval_days: [1, 2], fade_days: 7 },
     Mastery { level: 1, percent: 100 },
-    Requirements { topics: ["signs"], mock_run: 1, mock_pass_percent: 86 },
+    Requirements {
+      topics: ["signs"],
+      optional_topics: ["towing"],
+      mock_run: 1,
+      mock_pass_percent: 86,
+      mock_valid_days: 3,
+    },
     [Question { id: "stop", topic: "signs", answer: "A" }],
   )
   beginner = Student.from_json(`{"answers": [], "mocks": []}`)
   prepared = Student {
     answers: [Answer { on: today, question: "stop", choice: "A" }],
-    mocks: [Mock { on: today, score: 43, out_of: 50 }],
+    mocks: [1, 7, 7, 7].map(day => Mock { on: Date { ..today, day }, score: 43, out_of: 50 }),
   }
 
   for student in [beginner, prepared] {
     report = readiness.assess(course, student, today)
     Console.print("{report.may_book} {report.review.size}")
+    Console.print("{report.mock_run} {report.passes_too_old} {report.passes_same_day}")
   }
 }
 END
 
 stet run src/main.stet > out
-printf 'false 1\ntrue 0\n' | diff - out
+printf 'false 1\n0 0 0\ntrue 0\n1 1 2\n' | diff - out

@@ -34,6 +34,22 @@ test "$(grep -c ' 0 0 0 100 *current$' out)" = 50
 test "$(head -n 1 out)" = "Booking is closed on 2026-12-01."
 test "$(grep -c ' overdue$' out)" = 5000
 
+# 500,000 passes, 5,000 on each of 100 days, with the newest first. The last 26 days count.
+optional=$(awk 'BEGIN { for (t = 1; t < 49; t++) printf "%s\"t%d\"", (t > 1 ? "," : ""), t }')
+sed "s/\"mock_run\"/\"optional_topics\": [$optional], \"mock_valid_days\": 31, &/" course.json > strict.json
+awk 'BEGIN {
+  print "{\"answers\": [], \"mocks\": ["
+  for (copy = 0; copy < 5000; copy++) for (d = 99; d >= 0; d--)
+    printf "%s{\"on\": \"2026-%02d-%02d\", \"score\": 43, \"out_of\": 50}\n",
+      n++ ? "," : "", 1 + int(d / 25), 1 + d % 25
+  print "]}"
+}' > passes.json
+
+"$PROGRAM" strict.json passes.json --on 2026-04-25 > out
+test "$(sed -n 2,4p out)" = "- Mocks passed in a row: 26 (needs 1)
+- Passes too old to count: 370000
+- Extra passes on the same day, not counted: 129974"
+
 # Without --on, the day is the local one. These two zones never share a date.
 echo '{"answers": [], "mocks": []}' > new.json
 for zone in EAST-13 WEST12; do
