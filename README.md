@@ -33,14 +33,32 @@ The instructor writes the course, as in [demo/course.json](demo/course.json):
 | `ladder.interval_days` | How long a question rests on each level before it's due, from level 0 up |
 | `ladder.fade_days` | A question loses a level for every this many days that it's overdue |
 | `mastery` | A topic is current when `percent` of its questions are on `level` or higher |
-| `booking` | The `topics` that must be current, and a `mock_run` of latest mocks that must each reach `mock_pass_percent` |
+| `booking` | The `topics` that must be current, and the `mock_run`: on how many different days a mock must have reached `mock_pass_percent` since the latest failure |
+| `booking.mock_valid_days` | Optional, and at least 1. A pass counts on the day it was sat and for this many days after |
+| `booking.optional_topics` | Optional. The topics that aren't required. If it's given, even as `[]`, every question's topic must be in it or in `booking.topics`, written exactly, even if the question is retired. No topic may be in both |
 | `questions` | Each has an `id`, a `topic` and an `answer`, and may have dated `changes` and a `retired_on` date |
+
+Keep both optional fields, since leaving either out can cost a student the fee:
+- **Without `mock_valid_days`,** passes never expire, so ones from years ago can open booking.
+- **Without `optional_topics`,** any topic is allowed. A question tagged "sings" then drops out of the
+  required topic "signs", and booking can open with it unanswered.
 
 When a question's answer changes, add to its `changes`. Editing `answer` instead marks all the old
 choices again, and resets nothing.
 
 Each student has a file of dated answers and mock scores, as in [demo/student.json](demo/student.json).
 Dates may be in any order, but list one day's entries in the order that they happened.
+
+**A mistyped date can hide a failure,** and can't be told from a true one. A failed mock dated after the
+report's day is left out, and shows only in the count of entries with a later date. One dated before
+the passes doesn't end their run, and doesn't show at all.
+
+## The run of mocks
+Every failure ends the run. Of the passes since, one a day counts, unless it's too old. The others are
+printed under "Mocks passed in a row", each line only if its number is above 0:
+
+    - Passes too old to count: 3
+    - Extra passes on the same day, not counted: 1
 
 ## The ladder
 - A question starts on level 0, and is due at once.
@@ -63,7 +81,8 @@ pub fn may_book(course_json: Str, student_json: Str, today: Date) -> Bool {
 ```
 
 `Course.new` and `Student { answers, mocks }` take values instead of JSON. The report also has
-`topics`, `mock_run`, `review`, and each question's level in `standings`.
+`topics`, `mock_run`, `passes_too_old`, `passes_same_day`, `review`, and each question's level in
+`standings`.
 
 ## What's proved
 These hold of every report that `readiness.assess` returns, for any course, student and day. They're
@@ -80,17 +99,24 @@ stated in [src/rules.stet](src/rules.stet), and on `assess` and the functions th
   level and due day are always what they'd be without the answers from before the change.
 - **One level each.** Each question in use sits on exactly one level, which only its own answers decide.
 - **Retired questions.** Deleting them, and the answers to them, changes nothing in the report.
-- **Booking** is open exactly when the report shows every required topic as current, and the required
-  run of latest mocks are all passes. Passes from before the day of a failure never count toward the run.
+- **Booking** is open exactly when the report shows every required topic as current, and the run is
+  as long as the course requires.
+- **The run** is the number of different days, up to the report's, that ended with a pass, aren't too
+  old, and have had no failure since. Entering a pass again, directly after itself, doesn't change it.
+- **Uncounted passes.** Of the passes since the latest failure, all those past their last valid day are
+  reported as too old. They, the extra passes on the same day and the run add up to all of them.
 - **Topics.** Each one that's required or has a question in use is listed once. Its counts, and whether
   it's current, follow from its questions' levels.
+- **Listed topics.** In a course that lists its optional topics, each question's topic is in exactly one
+  of the two lists. The list changes nothing in a report.
 - **The review list** has each due question once and nothing else: lowest level first, then most
   overdue, then in the course's order.
 - **Order.** Answers and mocks are taken by date, and one day's in the order listed.
 
 `assess` refuses a student only for an answer to a question that the course lacks. `Course.new`
-refuses just a repeated id, a topic that two questions write in different ways, and a mastery level
-above the top, and otherwise keeps what it's given.
+refuses just a repeated id, a topic that two questions write in different ways, a mastery level above
+the top and, if optional topics are listed, a topic in both lists or a question's topic in neither.
+Otherwise it keeps what it's given.
 
 The proofs start at a `Course` and a `Student`, and stop at the `Report`. Only one goes further: no
 call of the library panics, even on damaged JSON. None says how much time or memory a call takes.
@@ -100,6 +126,7 @@ least a day, a score within its total, names with no space around them, and chan
 Code that builds such a value itself panics if it's outside those limits.
 
 **Only tested:** what's read from the files, which ways of typing a choice or a topic count as the
-same, finding today's date, the order of the topics, the printout and the exit codes. The tests also
-compare whole reports with a day-by-day model, on generated ladders, mastery rules and booking
-requirements, run the built command on 500,000 answers, and call the library from another project.
+same, which question or topic a refusal names, finding today's date, the order of the topics, the
+printout and the exit codes. The tests also compare whole reports with a day-by-day model, on generated
+ladders, mastery rules and booking requirements, run the built command on 500,000 answers and on 500,000
+mocks, and call the library from another project.

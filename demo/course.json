@@ -1,7 +1,13 @@
 {
   "ladder": {"interval_days": [1, 2, 5, 14], "fade_days": 7},
   "mastery": {"level": 2, "percent": 80},
-  "booking": {"topics": ["signs", "right of way"], "mock_run": 2, "mock_pass_percent": 86},
+  "booking": {
+    "topics": ["signs", "right of way"],
+    "optional_topics": ["towing"],
+    "mock_run": 2,
+    "mock_pass_percent": 86,
+    "mock_valid_days": 30
+  },
   "questions": [
     {"id": "stop-sign", "topic": "signs", "answer": "A"},
     {"id": "town-limit", "topic": "signs", "answer": "C",

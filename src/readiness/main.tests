@@ -42,6 +42,12 @@ test "the report says what keeps booking closed, and what to review" with scenar
   })
 }
 
+test "the demo course, which instructors copy, lists its topics and lets passes expire" {
+  course = Course.from_json(demo_course)
+  expect course.booking.optional_topics == ["towing"]
+  expect course.booking.mock_valid_days == 30
+}
+
 test "booking opens with practice, and closes with neglect" with scenarios {
   with_demo(() => {
     expect printed_on("0000-01-01").contains("never answered")
@@ -77,7 +83,14 @@ test "a name can't add a line to the report" with scenarios {
 
 test "a misspelled required topic is named" with scenarios {
   with_demo(() => {
-    write_file("course", demo_course.replace(`["signs"`, `["sings"`))
+    misspelled = demo_course.replace(`["signs"`, `["sings"`)
+    write_file("course", misspelled)
+    expect run_command("course student") == refused(
+      "course: question stop-sign has the topic signs, "
+        + "which isn't in booking.topics or booking.optional_topics"
+    )
+
+    write_file("course", misspelled.replace(`"optional_topics": ["towing"],`, ""))
     expect printed_on("2027-01-10").contains("\n- sings: no questions in use\n")
   })
 }
