@@ -52,7 +52,8 @@ pub Problem is Shown {
       :repeated_question(id) => "question {id} is listed twice"
       :required_and_optional(topic) =>
         "topic {topic} is in both booking.topics and booking.optional_topics"
-      :unlisted_topic(question, topic) => "question {question} has the topic {topic}, which isn't in booking.topics or booking.optional_topics"
+      :unlisted_topic(question, topic) => "question {question} has the topic {topic}, "
+        + "which isn't in booking.topics or booking.optional_topics"
       :retyped_topic(first, second) =>
         "questions {first} and {second} write the same topic in different ways"
       :mastery_above_top(top) => "the mastery level is above the ladder's top level, {top}"

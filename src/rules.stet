@@ -282,6 +282,7 @@ pub proof fn doubled_pass_never_lengthens_the_run(
     twice.mock_run == once.mock_run
   }
 
+  // Each report's run is its number of days, and both lists have the same days.
   booking_takes_passes_on_different_days(course, student, today)
   booking_takes_passes_on_different_days(course, doubled, today)
   doubling_adds_no_day(course.booking, student.mocks, at, today)
