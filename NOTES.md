@@ -15,6 +15,11 @@ None.
 8. The run, the passes too old to count and the extra passes on the same day add up to the passes
    since the latest failure.
 9. In a course that lists its optional topics, no question has a topic that the instructor didn't list.
+10. A plan never has more than the day's number of questions, a question twice, or one that isn't due.
+11. Answering a plan's first question that day, right or wrong, leaves exactly the rest of it.
+12. A student who follows the plans, answering right, first has every required topic current on the
+    forecast day. Entries that were already dated after the report's day play no part.
+13. A forecast never opens booking.
 
 ## Other rules
 - An early right answer changes nothing: it neither restarts the interval nor puts off fading.
@@ -46,3 +51,6 @@ None.
 - A course may require no topics, or a run of no mocks.
 - The review list has every due question, required or not: lowest level first, then most overdue,
   then in the course's order.
+- A change takes effect as its day begins, so a question that's answered on that day is done.
+- An early answer uses up none of the day's plan, even if it's wrong.
+- A forecast looks no further than 9999-12-31, the last date there is.
