@@ -105,7 +105,7 @@ pub fn assess(course: Course, student: Student, today: Date) -> Report fails Unk
 
   // The topics are the required ones and those with a question in use, each summed up once.
   claim if succeeds {
-    result.topics.map(topic => topic.name) == topic_names(course.booking.topics, result.standings)
+    result.topics.map(topic => topic.name) == topics.names(course.booking.topics, result.standings)
       and every topic in result.topics {
         topic == topics.summarize(topic.name, result.standings, course.ladder.top(), course.mastery)
       }
@@ -132,7 +132,7 @@ pub fn assess(course: Course, student: Student, today: Date) -> Report fails Unk
 
   all = standings.replay(course.ladder, course.questions, student.answers, today)
   proof current_topics_were_practised(course, student.answers, today)
-  summaries = topic_names(course.booking.topics, all).map(name => {
+  summaries = topics.names(course.booking.topics, all).map(name => {
     topics.summarize(name, all, course.ladder.top(), course.mastery)
   })
 
@@ -175,16 +175,6 @@ fn count_later(course: Course, student: Student, today: Date) -> Int {
 
   student.answers.count(given => given.on > today and in_use.has(given.question))
     + student.mocks.count(mock => mock.on > today)
-}
-
-// A required topic is listed even if it has no questions, so that it keeps booking closed.
-fn topic_names(required: [Label], all: [Standing]) -> List<Label> {
-  claim every name in required { result.has(name) }
-  claim every each in all { result.has(each.topic) }
-  claim every name in result { required.has(name) or all.any(each => each.topic == name) }
-  claim result.all_distinct(name => name)
-
-  Set.of(required + all.map(each => each.topic)).keys()
 }
 
 proof fn current_topics_were_practised(course: Course, answers: [Answer], today: Date) {

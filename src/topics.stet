@@ -2,6 +2,7 @@
 import json { Json }
 import ./ladder { Level }
 import ./mocks { Percent }
+import ./questions { Label }
 import ./standings { Standing }
 
 // A topic is current when at least `percent` of its questions are on `level` or higher.
@@ -66,4 +67,14 @@ pub fn summarize(name: Str, all: [Standing], top: Level, mastery: Mastery) -> To
     needed,
     is_current: own.size > 0 and mastered >= needed,
   }
+}
+
+// A required topic is listed even if it has no questions, so that it keeps booking closed.
+pub fn names(required: [Label], all: [Standing]) -> List<Label> {
+  claim every name in required { result.has(name) }
+  claim every each in all { result.has(each.topic) }
+  claim every name in result { required.has(name) or all.any(each => each.topic == name) }
+  claim result.all_distinct(name => name)
+
+  Set.of(required + all.map(each => each.topic)).keys()
 }
