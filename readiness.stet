@@ -1,4 +1,5 @@
-// The library's entry point: `assess` says whether a student may book the theory test.
+// The library's entry point: `assess` says whether a student may book the theory test, and `plan`
+// says what they should study today.
 pub module
 
 must not panic
@@ -8,6 +9,7 @@ import time { Date }
 import ./src/course as courses
 import ./src/ladder
 import ./src/mocks
+import ./src/plans
 import ./src/questions
 import ./src/standings
 import ./src/topics
@@ -35,6 +37,9 @@ pub type Topic = topics.Topic
 pub type Standing = standings.Standing
 pub type Reason = standings.Reason
 
+// How many questions a plan hands out in a day.
+pub type PerDay = plans.PerDay
+
 // The dates may be in any order, but entries of the same day go in the order that they happened.
 pub data Student is Json { answers: List<Answer>, mocks: List<Mock> }
 
@@ -49,6 +54,12 @@ pub data Report {
   review: List<Standing>,
   // How many answers and mocks were left out for their date. A mistyped year could hide a failure.
   dated_later: Int,
+}
+
+pub data Plan {
+  to_study: List<Standing>,
+  done: Size,      // The questions that were due when the day began, and have been answered on it.
+  more_due: Size,  // The questions on the review list that aren't in `to_study`.
 }
 
 pub data UnknownQuestion { id: Text, on: Date }
@@ -152,6 +163,16 @@ pub fn assess(course: Course, student: Student, today: Date) -> Report fails Unk
     standings: all,
     dated_later: count_later(course, student, today),
   }
+}
+
+pub fn plan(course: Course, student: Student, today: Date, per_day: PerDay) -> Plan
+    fails UnknownQuestion {
+  if first_unknown(course, student.answers) is some(unknown) { fail unknown }
+
+  all = standings.replay(course.ladder, course.questions, student.answers, today)
+  done = plans.done(course, student.answers, today)
+  to_study = plans.to_study(course, all, per_day, done)
+  Plan { more_due: all.count(each => each.due is not none) - to_study.size, to_study, done }
 }
 
 fn first_unknown(course: Course, answers: [Answer]) -> UnknownQuestion? {

@@ -87,6 +87,10 @@ test "only required topics decide, and one with no questions keeps booking close
 
 test "an answer to a question that the course lacks is refused" {
   expect assess(school([sign("tram")]), diligent(), day(4)) fails UnknownQuestion { id: "stop", .. }
+  expect plan(school([sign("tram")]), diligent(), day(4), 1) fails UnknownQuestion {
+    id: "stop",
+    ..,
+  }
 }
 
 test "ids and topics match only in the same case" {
@@ -111,4 +115,24 @@ test "a student's file that could be miscounted is refused" {
   expect refusal(`"mocks"`, `"mocks": [], "mocks"`) == `"mocks": appears twice`
   expect refusal(`"mocks"`, `"mocks": [], "resits"`)
     == "line 1: the name at column 84 isn't allowed here"
+}
+
+fn done_on_day_4(take question: Question, choices: [Label]) -> Int {
+  var student = diligent()
+  for choice in choices {
+    student.answers.push(Answer { on: day(4), question: "stop", choice })
+  }
+
+  plan(school([question]), student, day(4), 5).done
+}
+
+test "an early answer isn't done, even if it's wrong" {
+  expect done_on_day_4(sign("stop"), [each("A", "B"), "A"]) == 0
+}
+
+test "a question that changed today is done once it's answered, unless it's retired" {
+  changed = Question { ..sign("stop"), changes: [Change { on: day(4), answer: "B" }] }
+  expect done_on_day_4(changed, []) == 0
+  expect done_on_day_4(changed, ["A", "B"]) == 1
+  expect done_on_day_4(Question { ..changed, retired_on: day(4) }, ["B"]) == 0
 }

@@ -1,10 +1,11 @@
-// Compares `assess` with a model that lives through each day in turn, and shares none of its code.
+// Compares `assess` and `plan` with a model that lives through each day in turn, and shares none of
+// their code.
 import ./course { Course, Requirements }
 import ./helpers { day }
 import ./ladder { Ladder }
 import ./mocks { Mock, Percent }
 import ./questions { Answer, Change, Label, Question }
-import ../readiness { Report, Student }
+import ../readiness { Plan, Report, Student }
 import ./standings { Reason, Standing }
 import ./topics { Mastery, Topic }
 
@@ -187,11 +188,10 @@ fn World.question(self, id: Id) -> Question {
   }
 }
 
-// Runs the real library, as if only these questions had ever existed.
-fn World.assess(self, ids: [Id], today: Int) -> Report {
+fn World.school(self, ids: [Id]) -> Course {
   optional: List<Label> =
     Subject.all.reversed().filter(each => not @required.has(each)).map(each => each.name)
-  school = Course.new(
+  Course.new(
     Ladder { interval_days: @intervals.map(days => days), fade_days: @fade_days },
     @mastery(),
     Requirements {
@@ -203,12 +203,20 @@ fn World.assess(self, ids: [Id], today: Int) -> Report {
     },
     ids.map(id => @question(id)),
   )
+}
+
+fn World.student(self, ids: [Id]) -> Student {
   answers = @replies.filter(reply => ids.has(reply.id)).map(reply => {
     Answer { on: day(reply.on), question: reply.id.name, choice: reply.choice.name }
   })
 
   sat = @sittings.map(each => Mock { on: day(each.on), score: u32(each.score), out_of: 3 })
-  readiness.assess(school, Student { answers, mocks: sat }, day(today))
+  Student { answers, mocks: sat }
+}
+
+// Runs the real library, as if only these questions had ever existed.
+fn World.assess(self, ids: [Id], today: Int) -> Report {
+  readiness.assess(@school(ids), @student(ids), day(today))
 }
 
 fn World.expect_every_report(self) {
@@ -220,14 +228,11 @@ test "the whole report matches the model on every day" (world: World) {
 }
 
 // Random replies seldom reach the upper levels or open booking, so this adds steady practice.
-test "a diligent student's report matches the model on every day" (
-  drawn: World,
-  skipped: [Id?; 16],
-) {
+fn World.with_practice(self, skipped: [Id?]) -> World {
   var world = World {
-    ..drawn,
-    changes: drawn.changes.first_items(1),
-    retirements: drawn.retirements.first_items(1),
+    ..self,
+    changes: @changes.first_items(1),
+    retirements: @retirements.first_items(1),
   }
 
   for at, left_out in skipped {
@@ -236,7 +241,14 @@ test "a diligent student's report matches the model on every day" (
     }
   }
 
-  world.expect_every_report()
+  world
+}
+
+test "a diligent student's report matches the model on every day" (
+  drawn: World,
+  skipped: [Id?; 16],
+) {
+  drawn.with_practice(skipped).expect_every_report()
 }
 
 test "the report is the same as if the retired questions had never existed" (
@@ -244,4 +256,102 @@ test "the report is the same as if the retired questions had never existed" (
   today: Day,
 ) {
   expect world.assess(Id.all, today) == world.assess(world.in_use(today), today)
+}
+
+type Pace = Int where 1 <= it <= 6
+
+// Picks the never-answered questions one at a time.
+fn shared_out(report: Report, due: [Standing]) -> List<Standing> {
+  var left = due.filter(each => each.due == :never_answered), placed = List<Standing>()
+  while not left.is_empty() {
+    var best: Text = "", best_count = 0, best_size = 1
+    for topic in report.topics {
+      count = left.count(each => each.topic == topic.name)
+      if count * best_size > best_count * topic.questions {
+        best = topic.name
+        best_count = count
+        best_size = topic.questions
+      }
+    }
+
+    at = left.find_where(each => each.topic == best) else panic("that topic has one left")
+    placed.push(left.remove(at))
+  }
+
+  placed
+}
+
+fn World.study_order(self, report: Report) -> List<Standing> {
+  var in_order = List<Standing>()
+  for is_required in [true, false] {
+    own = report.standings.filter(each => {
+      @required.any(subject => subject.name == each.topic) == is_required
+    })
+
+    late = own
+      .filter(each => each.due is some(:overdue(_)))
+      .sorted_by(each => -(days_late(each) else panic("it's due")))
+    in_order += own.filter(each => each.due == :answer_changed)
+    in_order += late.filter(each => each.level <= @mastery().level)
+    in_order += shared_out(report, own)
+    in_order += late.filter(each => each.level > @mastery().level)
+  }
+
+  in_order
+}
+
+fn World.plan(self, today: Int, pace: Pace) -> Plan {
+  morning = World { ..self, replies: @replies.filter(reply => reply.on != today) }
+  done = @in_use(today).count(id => {
+    morning.live(id, today).due is not none
+      and @replies.any(reply => reply.id == id and reply.on == today)
+  })
+
+  report = @report(today)
+  var to_study = List<Standing>()
+  for each in @study_order(report) {
+    if done + to_study.size < pace { to_study.push(each) }
+  }
+
+  Plan { more_due: report.review.count(each => not to_study.has(each)), to_study, done }
+}
+
+fn World.expect_every_plan(self, pace: Pace) {
+  for today in 0..=20 {
+    expect readiness.plan(@school(Id.all), @student(Id.all), day(today), pace) == @plan(today, pace)
+  }
+}
+
+test "the plan matches the model on every day" (world: World, pace: Pace) {
+  world.expect_every_plan(pace)
+}
+
+test "a diligent student's plan matches the model on every day" (
+  drawn: World,
+  skipped: [Id?; 8],
+  pace: Pace,
+) {
+  drawn.with_practice(skipped).expect_every_plan(pace)
+}
+
+test "answering a plan's first question, right or wrong, leaves the rest of it" (
+  world: World,
+  today: Day,
+  pace: Pace,
+  choices: [Choice; 5],
+) {
+  school = world.school(Id.all)
+  var student = world.student(Id.all)
+  whole = readiness.plan(school, student, day(today), pace)
+  for at, each in whole.to_study {
+    student.answers.push(Answer {
+      on: day(today),
+      question: each.question,
+      choice: choices[at].name,
+    })
+
+    rest = readiness.plan(school, student, day(today), pace)
+    expect rest.to_study == whole.to_study[at + 1..]
+    expect rest.done == whole.done + at + 1 and rest.more_due == whole.more_due
+  }
 }
