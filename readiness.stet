@@ -1,5 +1,5 @@
 // The library's entry point: `assess` says whether a student may book the theory test, and `plan`
-// says what they should study today.
+// says what they should study today and when they could be ready.
 pub module
 
 must not panic
@@ -7,6 +7,7 @@ must not panic
 import json { Json }
 import time { Date }
 import ./src/course as courses
+import ./src/forecast
 import ./src/ladder
 import ./src/mocks
 import ./src/plans
@@ -58,9 +59,19 @@ pub data Report {
 
 pub data Plan {
   to_study: List<Standing>,
-  done: Size,      // The questions that were due when the day began, and have been answered on it.
+  done: Size,  // The questions that were due when the day began, and have been answered on it.
   more_due: Size,  // The questions on the review list that aren't in `to_study`.
+  forecast: Forecast?,  // This is none if no day is found within `forecast_days`.
 }
+
+// It supposes that every day's plan is answered right, and that no more mocks are sat.
+pub data Forecast {
+  on: Date,  // The first day at whose end every required topic is current.
+  passes_missing: Size,
+}
+
+// How many days after the report's a forecast looks at.
+pub const forecast_days = forecast.horizon_days
 
 pub data UnknownQuestion { id: Text, on: Date }
 
@@ -172,7 +183,21 @@ pub fn plan(course: Course, student: Student, today: Date, per_day: PerDay) -> P
   all = standings.replay(course.ladder, course.questions, student.answers, today)
   done = plans.done(course, student.answers, today)
   to_study = plans.to_study(course, all, per_day, done)
-  Plan { more_due: all.count(each => each.due is not none) - to_study.size, to_study, done }
+  Plan {
+    more_due: all.count(each => each.due is not none) - to_study.size,
+    to_study,
+    done,
+    forecast: forecast.first_current_day(course, student.answers, today, per_day).map(on => {
+      Forecast { on, passes_missing: passes_missing(course.booking, student.mocks, today, on) }
+    }),
+  }
+}
+
+// How far the mocks that were sat by `today` fall short of the run on a later day.
+fn passes_missing(booking: Requirements, listed: [Mock], today: Date, later: Date) -> Size {
+  sat = listed.filter(mock => mock.on <= today)
+  run = mocks.current_run(sat, booking.mock_pass_percent, booking.mock_valid_days, later)
+  max(booking.mock_run - run.days.size, 0)
 }
 
 fn first_unknown(course: Course, answers: [Answer]) -> UnknownQuestion? {

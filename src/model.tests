@@ -5,7 +5,7 @@ import ./helpers { day }
 import ./ladder { Ladder }
 import ./mocks { Mock, Percent }
 import ./questions { Answer, Change, Label, Question }
-import ../readiness { Plan, Report, Student }
+import ../readiness { Forecast, Plan, Report, Student }
 import ./standings { Reason, Standing }
 import ./topics { Mastery, Topic }
 
@@ -62,35 +62,54 @@ fn World.in_use(self, today: Int) -> List<Id> {
   Id.all.filter(id => not (@retired_on(id) is some(on) and on <= today))
 }
 
-fn World.live(self, id: Id, today: Int) -> Standing {
-  var level = 0, rest = 0, neglected = 0, right = Choice.a
-  var due: Reason? = :never_answered
+data Life {
+  id: Id,
+  level: Int = 0,
+  rest: Int = 0,
+  neglected: Int = 0,
+  right: Choice = :a,
+  due: Reason? = :never_answered,
+}
+
+fn Life.wake(edit self, world: World, on: Int) {
+  if @due is some(:overdue(days)) { @due = :overdue(days + 1) }
+  if @rest == 1 { @due = :overdue(0) }
+  if @rest > 0 { @rest -= 1 } else { @neglected += 1 }
+  if @neglected == world.fade_days {
+    @level = max(@level - 1, 0)
+    @neglected = 0
+  }
+
+  if world.change(@id, on) is some(choice) {
+    @right = choice
+    @level = 0
+    @rest = 0
+    if @due != :never_answered { @due = :answer_changed }
+  }
+}
+
+fn Life.answer(edit self, world: World, choice: Choice) {
+  if choice == @right and @rest > 0 { return }
+  @level = if choice == @right { min(@level + 1, world.top()) } else { 0 }
+  @rest = world.intervals[@level]
+  @neglected = 0
+  @due = none
+}
+
+fn Life.standing(self) -> Standing {
+  Standing { question: @id.name, topic: @id.topic.name, level: @level, due: @due }
+}
+
+fn World.live(self, id: Id, today: Int) -> Life {
+  var life = Life { id }
   for on in 1..=today {
-    if due is some(:overdue(days)) { due = :overdue(days + 1) }
-    if rest == 1 { due = :overdue(0) }
-    if rest > 0 { rest -= 1 } else { neglected += 1 }
-    if neglected == @fade_days {
-      level = max(level - 1, 0)
-      neglected = 0
-    }
-
-    if @change(id, on) is some(choice) {
-      right = choice
-      level = 0
-      rest = 0
-      if due != :never_answered { due = :answer_changed }
-    }
-
+    life.wake(self, on)
     for reply in @replies {
-      if reply.id != id or reply.on != on or (reply.choice == right and rest > 0) { continue }
-      level = if reply.choice == right { min(level + 1, @top()) } else { 0 }
-      rest = @intervals[level]
-      neglected = 0
-      due = none
+      if reply.id == id and reply.on == on { life.answer(self, reply.choice) }
     }
   }
 
-  Standing { question: id.name, topic: id.topic.name, level, due }
+  life
 }
 
 data Tally { run: Size = 0, too_old: Size = 0, same_day: Size = 0 }
@@ -151,18 +170,21 @@ fn in_review_order(all: [Standing], today: Int) -> List<Standing> {
   review
 }
 
-fn World.report(self, today: Int) -> Report {
-  in_use = @in_use(today)
-  all = in_use.map(id => @live(id, today))
-  tally = @tally(today)
+fn World.topic_table(self, all: [Standing], today: Int) -> List<Topic> {
   var subjects = List<Subject>()
   for subject in @required { _ = subjects.push_unique(subject) }
-  for id in in_use { _ = subjects.push_unique(id.topic) }
+  for id in @in_use(today) { _ = subjects.push_unique(id.topic) }
+  subjects.map(subject => @topic(subject, all))
+}
 
+fn World.report(self, today: Int) -> Report {
+  in_use = @in_use(today)
+  all = in_use.map(id => @live(id, today).standing())
+  tally = @tally(today)
   Report {
     may_book: tally.run >= @run_needed
       and @required.all(subject => @topic(subject, all).is_current),
-    topics: subjects.map(subject => @topic(subject, all)),
+    topics: @topic_table(all, today),
     mock_run: tally.run,
     passes_too_old: tally.too_old,
     passes_same_day: tally.same_day,
@@ -261,11 +283,11 @@ test "the report is the same as if the retired questions had never existed" (
 type Pace = Int where 1 <= it <= 6
 
 // Picks the never-answered questions one at a time.
-fn shared_out(report: Report, due: [Standing]) -> List<Standing> {
+fn shared_out(rows: [Topic], due: [Standing]) -> List<Standing> {
   var left = due.filter(each => each.due == :never_answered), placed = List<Standing>()
   while not left.is_empty() {
     var best: Text = "", best_count = 0, best_size = 1
-    for topic in report.topics {
+    for topic in rows {
       count = left.count(each => each.topic == topic.name)
       if count * best_size > best_count * topic.questions {
         best = topic.name
@@ -281,10 +303,10 @@ fn shared_out(report: Report, due: [Standing]) -> List<Standing> {
   placed
 }
 
-fn World.study_order(self, report: Report) -> List<Standing> {
+fn World.study_order(self, all: [Standing], today: Int) -> List<Standing> {
   var in_order = List<Standing>()
   for is_required in [true, false] {
-    own = report.standings.filter(each => {
+    own = all.filter(each => {
       @required.any(subject => subject.name == each.topic) == is_required
     })
 
@@ -293,11 +315,32 @@ fn World.study_order(self, report: Report) -> List<Standing> {
       .sorted_by(each => -(days_late(each) else panic("it's due")))
     in_order += own.filter(each => each.due == :answer_changed)
     in_order += late.filter(each => each.level <= @mastery().level)
-    in_order += shared_out(report, own)
+    in_order += shared_out(@topic_table(all, today), own)
     in_order += late.filter(each => each.level > @mastery().level)
   }
 
   in_order
+}
+
+fn World.forecast(self, today: Int, pace: Pace, done: Int) -> Forecast? {
+  var lives = Id.all.map(id => @live(id, today))
+  for on in today..=today + 365 {
+    in_order = @study_order(@in_use(on).map(id => lives[Int(id)].standing()), on)
+    planned = in_order.first_items(if on == today { max(pace - done, 0) } else { pace })
+    for edit life in lives {
+      if planned.any(each => each.question == life.id.name) { life.answer(self, life.right) }
+    }
+
+    evening = @in_use(on).map(id => lives[Int(id)].standing())
+    if @required.all(subject => @topic(subject, evening).is_current) {
+      so_far = World { ..self, sittings: @sittings.filter(sitting => sitting.on <= today) }
+      return Forecast { on: day(on), passes_missing: max(@run_needed - so_far.tally(on).run, 0) }
+    }
+
+    for edit life in lives { life.wake(self, on + 1) }
+  }
+
+  none
 }
 
 fn World.plan(self, today: Int, pace: Pace) -> Plan {
@@ -309,11 +352,16 @@ fn World.plan(self, today: Int, pace: Pace) -> Plan {
 
   report = @report(today)
   var to_study = List<Standing>()
-  for each in @study_order(report) {
+  for each in @study_order(report.standings, today) {
     if done + to_study.size < pace { to_study.push(each) }
   }
 
-  Plan { more_due: report.review.count(each => not to_study.has(each)), to_study, done }
+  Plan {
+    more_due: report.review.count(each => not to_study.has(each)),
+    to_study,
+    done,
+    forecast: @forecast(today, pace, done),
+  }
 }
 
 fn World.expect_every_plan(self, pace: Pace) {

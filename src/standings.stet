@@ -54,9 +54,23 @@ pub fn standing(ladder: Ladder, question: Question, answers: [Answer], today: Da
   }
 
   recall = ladder.replay(question.attempts(answers, today))
+  was_answered = answers.any(given => given.question == question.id and given.on <= today)
+  from_recall(ladder, question, recall, was_answered, today)
+}
+
+// `was_answered` counts answers from before a change too, which `recall` has forgotten.
+internal fn from_recall(
+  ladder: Ladder,
+  question: Question,
+  recall: Recall,
+  was_answered: Bool,
+  today: Date,
+) -> Standing {
+  require ladder.holds(recall)
+
   due: Reason? = if recall is :placed(_, _) {
     ladder.days_overdue(recall, today.day_number()).map(days => Reason.overdue(days))
-  } else if answers.any(given => given.question == question.id and given.on <= today) {
+  } else if was_answered {
     :answer_changed
   } else {
     :never_answered

@@ -69,6 +69,14 @@ pub fn summarize(name: Str, all: [Standing], top: Level, mastery: Mastery) -> To
   }
 }
 
+// Grouping first keeps this quick however many topics there are.
+pub fn are_current(required: [Label], all: [Standing], top: Level, mastery: Mastery) -> Bool {
+  proved require all.all(each => each.level <= top)
+
+  by_topic = all.group_by(each => each.topic)
+  required.all(name => summarize(name, by_topic.get(name) else [], top, mastery).is_current)
+}
+
 // A required topic is listed even if it has no questions, so that it keeps booking closed.
 pub fn names(required: [Label], all: [Standing]) -> List<Label> {
   claim every name in required { result.has(name) }
