@@ -1,6 +1,6 @@
 // The report as the command prints it.
 import printf
-import readiness { Course, Reason, Report, Standing, Topic }
+import readiness { Course, PerDay, Plan, Reason, Report, Standing, Topic }
 import time { Date }
 import unicode
 
@@ -8,7 +8,22 @@ pub fn render(course: Course, report: Report, today: Date) -> Text {
   [
     verdict(course, report, today),
     topic_table(course, report.topics),
-    review_table(report.review),
+    due_table(report.review, "To review", if_empty: "Nothing to review."),
+  ].join("\n")
+}
+
+pub fn render_with_plan(
+  course: Course,
+  report: Report,
+  today: Date,
+  plan: Plan,
+  per_day: PerDay,
+) -> Text {
+  [
+    verdict(course, report, today),
+    topic_table(course, report.topics),
+    plan_summary(plan, per_day),
+    due_table(plan.to_study, "To study", if_empty: "Nothing more to study today."),
   ].join("\n")
 }
 
@@ -58,12 +73,25 @@ fn topic_table(course: Course, summaries: [Topic]) -> Text {
   unicode.format_table(rows, [])
 }
 
-fn review_table(review: [Standing]) -> Text {
-  if review.is_empty() { return "Nothing to review.\n" }
+fn plan_summary(plan: Plan, per_day: PerDay) -> Text {
+  var text = "Plan: {plan.to_study.size} to do, {plan.done} done, {plan.more_due} more due.\n"
+  text.add("At {per_day} a day, all answered right, required topics are ")
+  if plan.forecast is some(forecast) {
+    text.add("current on {forecast.on}.\n")
+    text.add("Mock passes still missing on that day: {forecast.passes_missing}\n")
+  } else {
+    text.add("not current within {readiness.forecast_days} days.\n")
+  }
 
-  var rows: List<List<Text>> = [["To review", "Topic", "Level", "Why"]]
-  for each in review {
-    reason = each.due else panic("only questions that are due are reviewed")
+  text
+}
+
+fn due_table(due: [Standing], heading: Str, if_empty: Str) -> Text {
+  if due.is_empty() { return "{if_empty}\n" }
+
+  var rows: List<List<Text>> = [[heading, "Topic", "Level", "Why"]]
+  for each in due {
+    reason = each.due else panic("only questions that are due are listed")
     rows.push([each.question, each.topic, "{each.level}", explain(reason)])
   }
 
