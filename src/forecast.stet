@@ -18,6 +18,8 @@ pub fn first_current_day(course: Course, answers: [Answer], today: Date, per_day
   var done = plans.done(course, answers, today)
   var day = today
   for _ in 0..horizon_days + 1 {
+    invariant are_on(course.ladder, cards)
+
     planned = plans.to_study(course, standings_of(course.ladder, cards, day), per_day, done)
     answer_right(course.ladder, edit cards, planned, day)
 
@@ -34,8 +36,14 @@ pub fn first_current_day(course: Course, answers: [Answer], today: Date, per_day
   none
 }
 
+spec fn are_on(ladder: Ladder, cards: [Card]) -> Bool {
+  every card in cards { ladder.holds(card.recall) }
+}
+
 // One card for each question in use.
 fn deal(course: Course, answers: [Answer], today: Date) -> List<Card> {
+  claim are_on(course.ladder, result)
+
   by_question = answers.group_by(given => given.question)
   course.questions.filter(question => question.is_in_use(today)).map(question => {
     card_for(course.ladder, question, by_question.get(question.id) else [], today)
@@ -51,12 +59,17 @@ fn card_for(ladder: Ladder, question: Question, own: [Answer], today: Date) -> C
 }
 
 fn standings_of(ladder: Ladder, cards: [Card], day: Date) -> List<Standing> {
+  proved require are_on(ladder, cards)
+
   cards.map(
     card => standings.from_recall(ladder, card.question, card.recall, card.was_answered, day)
   )
 }
 
 fn answer_right(ladder: Ladder, edit cards: List<Card>, planned: [Standing], day: Date) {
+  proved require are_on(ladder, cards)
+  claim are_on(ladder, cards)
+
   ids = Set.of(planned.map(each => each.question))
   for edit card in cards {
     if ids.has(card.question.id) {

@@ -43,11 +43,17 @@ fn Rank.is_before(self, other: Rank) -> Bool {
 }
 
 fn ranks(course: Course, all: [Standing]) -> List<Rank> {
+  claim result.size == all.count(each => each.due is not none)
+  claim every rank in result { rank.at < all.size }
+
   required = Set.of(course.booking.topics)
   rows = topic_rows(topics.names(course.booking.topics, all))
   sizes = topic_sizes(all)
   var unplaced = Map<Label, Int>(), found = List<Rank>()
   for at, each in reverse all {
+    invariant found.size == all[at..].count(later => later.due is not none)
+    invariant every rank in found { rank.at < all.size }
+
     reason = each.due else continue
     var rank = Rank {
       is_optional: not required.has(each.topic),
@@ -70,12 +76,19 @@ fn ranks(course: Course, all: [Standing]) -> List<Rank> {
 }
 
 fn topic_rows(names: [Label]) -> Map<Label, Int> {
+  claim every name: Label { result.get(name) == names.find(name) }
+
   var rows = Map<Label, Int>()
   for row, name in names { _ = rows.get_or_insert(name, row) }
   rows
 }
 
 fn topic_sizes(all: [Standing]) -> Map<Label, Int> {
+  claim every each in all { result.has(each.topic) }
+  claim every name: Label {
+    (result.get(name) else 0) == all.count(each => each.topic == name)
+  }
+
   var sizes = Map<Label, Int>()
   for each in all { sizes.increment(each.topic) }
   sizes
@@ -84,6 +97,7 @@ fn topic_sizes(all: [Standing]) -> Map<Label, Int> {
 // The first `count` due questions, or as many as there are.
 pub fn first(course: Course, all: [Standing], count: Int) -> List<Standing> {
   require count >= 0
+  claim result.size == min(count, all.count(each => each.due is not none))
 
   var in_order = ranks(course, all)
   in_order.sort_with((a, b) => a.is_before(b))
