@@ -37,9 +37,13 @@ fn main() {
     report = readiness.assess(course, student, today)
     Console.print("{report.may_book} {report.review.size}")
     Console.print("{report.mock_run} {report.passes_too_old} {report.passes_same_day}")
+
+    plan = readiness.plan(course, student, today, 3)
+    forecast = plan.forecast else panic("one right answer is enough")
+    Console.print("{plan.to_study.size} {plan.done} {forecast.on} {forecast.passes_missing}")
   }
 }
 END
 
 stet run src/main.stet > out
-printf 'false 1\n0 0 0\ntrue 0\n1 1 2\n' | diff - out
+printf 'false 1\n0 0 0\n1 0 2027-01-07 1\ntrue 0\n1 1 2\n0 1 2027-01-07 0\n' | diff - out

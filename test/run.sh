@@ -34,6 +34,35 @@ test "$(grep -c ' 0 0 0 100 *current$' out)" = 50
 test "$(head -n 1 out)" = "Booking is closed on 2026-12-01."
 test "$(grep -c ' overdue$' out)" = 5000
 
+# All 200 required questions have faded to level 0, and are back on level 3 after 2 + 5 days.
+"$PROGRAM" course.json student.json --on 2026-12-01 --plan 200 > out
+grep -qx 'Plan: 200 to do, 0 done, 4800 more due.' out
+grep -q 'required topics are current on 2026-12-08.$' out
+
+# 1,000 questions, each a required topic, and 20,000 answers. The last required topic is empty, so
+# the forecast tries every day, and has to do that in a second of processor time.
+awk 'BEGIN {
+  print "{\"ladder\": {\"interval_days\": [1, 2, 5, 14], \"fade_days\": 7},"
+  print "\"mastery\": {\"level\": 2, \"percent\": 100}, \"booking\": {\"topics\": ["
+  for (q = 0; q < 1000; q++) printf "\"t%d\",", q
+  print "\"empty\"], \"mock_run\": 1, \"mock_pass_percent\": 86}, \"questions\": ["
+  for (q = 0; q < 1000; q++)
+    printf "%s{\"id\": \"q%d\", \"topic\": \"t%d\", \"answer\": \"A\"}\n", q ? "," : "", q, q
+  print "]}"
+}' > endless.json
+awk 'BEGIN {
+  print "{\"mocks\": [], \"answers\": ["
+  for (d = 1; d <= 25; d++) for (q = 0; q < 800; q++)
+    printf "%s{\"on\": \"2026-04-%02d\", \"question\": \"q%d\", \"choice\": \"%s\"}\n",
+      n++ ? "," : "", d, q, (q + d) % 7 ? "A" : "B"
+  print "]}"
+}' > learner.json
+
+for per_day in 1 50 1000; do
+  (ulimit -t 1; "$PROGRAM" endless.json learner.json --on 2026-04-26 --plan $per_day) > out
+  grep -q 'required topics are not current within 365 days.$' out
+done
+
 # 500,000 passes, 5,000 on each of 100 days, with the newest first. The last 26 days count.
 optional=$(awk 'BEGIN { for (t = 1; t < 49; t++) printf "%s\"t%d\"", (t > 1 ? "," : ""), t }')
 sed "s/\"mock_run\"/\"optional_topics\": [$optional], \"mock_valid_days\": 31, &/" course.json > strict.json
