@@ -1,9 +1,48 @@
 // The order in which a plan hands out the questions that are due.
+part proofs/order
+
 import ./course { Course }
 import ./ladder { Level }
 import ./questions { Label }
 import ./standings { Reason, Standing }
 import ./topics
+
+// Whether the due question at index `i` is planned before the one at `j`. `rows` is the topic
+// table's order.
+pub spec fn comes_before(course: Course, all: [Standing], rows: [Label], i: Int, j: Int) -> Bool {
+  one = all.get(i) else return false
+  other = all.get(j) else return false
+  required = course.booking.topics
+  if required.has(one.topic) != required.has(other.topic) { return required.has(one.topic) }
+  if step(course, one) != step(course, other) { return step(course, one) < step(course, other) }
+  if one.due is some(:overdue(days)) and other.due is some(:overdue(others)) and days != others {
+    return days > others
+  }
+
+  if one.due is some(:never_answered) and one.topic != other.topic {
+    // The earlier questions of each one's topic have been placed by the time that it's next.
+    share = never_answered(all[i..], one.topic) * in_topic(all, other.topic)
+    other_share = never_answered(all[j..], other.topic) * in_topic(all, one.topic)
+    if share != other_share { return share > other_share }
+    return row_of(rows, one.topic) < row_of(rows, other.topic)
+  }
+
+  i < j
+}
+
+spec fn step(course: Course, standing: Standing) -> Int {
+  if standing.due is some(:answer_changed) { return 1 }
+  if standing.due is some(:never_answered) { return 3 }
+  if standing.level > course.mastery.level { 4 } else { 2 }
+}
+
+spec fn never_answered(all: [Standing], topic: Str) -> Int {
+  all.count(each => each.topic == topic and each.due is some(:never_answered))
+}
+
+spec fn in_topic(all: [Standing], topic: Str) -> Int { all.count(each => each.topic == topic) }
+
+spec fn row_of(rows: [Label], topic: Label) -> Int { rows.find(topic) else rows.size }
 
 // The required topics' questions go through these in turn, and then the others' do.
 type Stage = changed | learning | unseen | refreshing
@@ -43,8 +82,13 @@ fn Rank.is_before(self, other: Rank) -> Bool {
 }
 
 fn ranks(course: Course, all: [Standing]) -> List<Rank> {
+  spec names = topics.names(course.booking.topics, all)
   claim result.size == all.count(each => each.due is not none)
   claim every rank in result { rank.at < all.size }
+  claim every rank in result { rank.describes(course, all, names) }
+
+  claim every i, each in all { each.due is none or result.any(rank => rank.at == i) }
+  claim result.all_distinct(rank => rank.at)
 
   required = Set.of(course.booking.topics)
   rows = topic_rows(topics.names(course.booking.topics, all))
@@ -52,7 +96,14 @@ fn ranks(course: Course, all: [Standing]) -> List<Rank> {
   var unplaced = Map<Label, Int>(), found = List<Rank>()
   for at, each in reverse all {
     invariant found.size == all[at..].count(later => later.due is not none)
-    invariant every rank in found { rank.at < all.size }
+    invariant every rank in found { at <= rank.at < all.size }
+    invariant every rank in found { rank.describes(course, all, names) }
+
+    invariant every i in at..all.size { all[i].due is none or found.any(rank => rank.at == i) }
+    invariant found.all_distinct(rank => rank.at)
+    invariant every name: Label {
+      (unplaced.get(name) else 0) == never_answered(all[at..], name)
+    }
 
     reason = each.due else continue
     var rank = Rank {
@@ -69,6 +120,10 @@ fn ranks(course: Course, all: [Standing]) -> List<Rank> {
       rank.topic_row = rows[each.topic]
     }
 
+    prove if reason is :never_answered { rank.unplaced == never_answered(all[at..], each.topic) }
+    prove if reason is :never_answered { rank.topic_size == in_topic(all, each.topic) }
+    prove rank.topic_size >= 1
+    prove rank.describes(course, all, names)
     found.push(rank)
   }
 
@@ -94,12 +149,30 @@ fn topic_sizes(all: [Standing]) -> Map<Label, Int> {
   sizes
 }
 
+// The index of each due question, in a plan's order.
+pub fn positions(course: Course, all: [Standing]) -> List<Int> {
+  spec rows = topics.names(course.booking.topics, all)
+  claim result.size == all.count(each => each.due is not none)
+  claim every at in result { 0 <= at < all.size }
+  claim every at, each in all { result.has(at) == (each.due is not none) }
+  claim every j in 0..result.size {
+    every i in 0..j { comes_before(course, all, rows, result[i], result[j]) }
+  }
+
+  var in_order = ranks(course, all)
+  proof ranks_can_be_sorted(in_order)
+  in_order.sort_with((a, b) => a.is_before(b))
+  proof sorted_ranks_are_in_order(course, all, rows, in_order)
+  in_order.map(rank => Int(rank.at))
+}
+
 // The first `count` due questions, or as many as there are.
 pub fn first(course: Course, all: [Standing], count: Int) -> List<Standing> {
   require count >= 0
   claim result.size == min(count, all.count(each => each.due is not none))
+  claim every i, each in result { each == all[positions(course, all)[i]] }
+  claim every each in result { all.has(each) and each.due is not none }
+  claim if all.all_distinct(each => each.question) { result.all_distinct(each => each.question) }
 
-  var in_order = ranks(course, all)
-  in_order.sort_with((a, b) => a.is_before(b))
-  in_order.first_items(count).map(rank => all[rank.at])
+  positions(course, all).first_items(count).map(at => all[at])
 }

@@ -1,0 +1,90 @@
+// Lemmas that lead from sorted ranks to a plan's order.
+part of order
+
+spec fn Rank.describes(self, course: Course, all: [Standing], rows: [Label]) -> Bool {
+  opaque
+  each = all.get(@at) else return false
+  reason = each.due else return false
+  @is_optional == not course.booking.topics.has(each.topic)
+    and Int(@stage) + 1 == step(course, each)
+    and @days_late == (if reason is :overdue(days) { days } else { 0 })
+    and @topic_size >= 1
+    and if reason is :never_answered {
+      @unplaced == never_answered(all[@at..], each.topic)
+        and @topic_size == in_topic(all, each.topic)
+        and rows.find(each.topic) == @topic_row
+    } else {
+      @unplaced == 0 and @topic_size == 1 and @topic_row == 0
+    }
+}
+
+proof fn fractions_are_ordered(a: Rank, b: Rank, c: Rank) {
+  require a.topic_size >= 1, b.topic_size >= 1, c.topic_size >= 1
+
+  spec ab = a.unplaced * b.topic_size - b.unplaced * a.topic_size
+  spec bc = b.unplaced * c.topic_size - c.unplaced * b.topic_size
+  spec ac = a.unplaced * c.topic_size - c.unplaced * a.topic_size
+  claim if ab >= 0 and bc >= 0 { ac >= 0 and (ac == 0) == (ab == 0 and bc == 0) }
+
+  prove ac * b.topic_size == ab * c.topic_size + bc * a.topic_size
+}
+
+proof fn ranks_are_ordered(a: Rank, b: Rank, c: Rank) {
+  require a.topic_size >= 1, b.topic_size >= 1, c.topic_size >= 1
+  claim if a.is_before(b) and b.is_before(c) { a.is_before(c) }
+  claim if a.is_before(c) { a.is_before(b) or b.is_before(c) }
+
+  fractions_are_ordered(a, b, c)
+  fractions_are_ordered(c, b, a)
+}
+
+proof fn ranks_can_be_sorted(found: [Rank]) {
+  require every rank in found { rank.topic_size >= 1 }
+  claim is_strict_weak_order(found, (a, b) => a.is_before(b))
+
+  prove every a in found {
+    every b in found {
+      every c in found {
+        if a.is_before(c) {
+          a.is_before(b) or b.is_before(c)
+        } else {
+          not (a.is_before(b) and b.is_before(c))
+        }
+      }
+    }
+  } by {
+    ranks_are_ordered(a, b, c)
+  }
+}
+
+proof fn fewer_are_left_later(all: [Standing], i: Int, j: Int) {
+  require 0 <= i < all.size, 0 <= j < all.size
+  claim if i < j and all[i].due is some(:never_answered) {
+    never_answered(all[i..], all[i].topic) > never_answered(all[j..], all[i].topic)
+  }
+}
+
+proof fn ranks_follow_the_order(course: Course, all: [Standing], rows: [Label], a: Rank, b: Rank) {
+  require a.describes(course, all, rows), b.describes(course, all, rows)
+  require a.at != b.at, not b.is_before(a)
+  claim comes_before(course, all, rows, a.at, b.at)
+
+  fewer_are_left_later(all, b.at, a.at)
+}
+
+proof fn sorted_ranks_are_in_order(
+  course: Course,
+  all: [Standing],
+  rows: [Label],
+  in_order: [Rank],
+) {
+  require every rank in in_order { rank.describes(course, all, rows) }
+  require in_order.all_distinct(rank => rank.at), in_order.sorted((a, b) => a.is_before(b))
+  claim every j in 0..in_order.size {
+    every i in 0..j {
+      comes_before(course, all, rows, in_order[i].at, in_order[j].at)
+    }
+  } by {
+    ranks_follow_the_order(course, all, rows, in_order[i], in_order[j])
+  }
+}
