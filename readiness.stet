@@ -10,6 +10,7 @@ import ./src/course as courses
 import ./src/forecast
 import ./src/ladder
 import ./src/mocks
+import ./src/order
 import ./src/plans
 import ./src/questions
 import ./src/standings
@@ -178,6 +179,16 @@ pub fn assess(course: Course, student: Student, today: Date) -> Report fails Unk
 
 pub fn plan(course: Course, student: Student, today: Date, per_day: PerDay) -> Plan
     fails UnknownQuestion {
+  claim succeeds
+    == student.answers.all(given => course.questions.any(each => each.id == given.question))
+
+  spec now = standings.replay(course.ladder, course.questions, student.answers, today)
+  claim if succeeds {
+    result.done == plans.done(course, student.answers, today)
+      and result.to_study == order.first(course, now, max(per_day - result.done, 0))
+      and result.to_study.size + result.more_due == now.count(each => each.due is not none)
+  }
+
   if first_unknown(course, student.answers) is some(unknown) { fail unknown }
 
   all = standings.replay(course.ladder, course.questions, student.answers, today)

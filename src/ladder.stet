@@ -175,6 +175,15 @@ pub proof fn latest_answer_is_replayed_last(
   prove by_day(above + [extra] + below) == by_day(above + below) + [extra]
 }
 
+// Any answer, right, wrong or early, leaves the question resting until the next day at least.
+pub proof fn answered_today_is_not_due(ladder: Ladder, attempts: [Attempt], today: DayNumber) {
+  require attempts.all(each => each.day <= today), attempts.any(each => each.day == today)
+  claim ladder.days_overdue(ladder.replayed(attempts), today) is none
+
+  by_day_is_sorted(attempts)
+  prove by_day(attempts)[attempts.size - 1].day == today
+}
+
 // The attempts that happened before one on `day` that's listed between `above` and `below`.
 pub spec fn leading_up_to(above: [Attempt], day: Int, below: [Attempt]) -> [Attempt] {
   above.filter(each => each.day <= day) + below.filter(each => each.day < day)

@@ -83,6 +83,7 @@ fn Rank.is_before(self, other: Rank) -> Bool {
 
 fn ranks(course: Course, all: [Standing]) -> List<Rank> {
   spec names = topics.names(course.booking.topics, all)
+  claim topics.names(course.booking.topics, all) returns _
   claim result.size == all.count(each => each.due is not none)
   claim every rank in result { rank.at < all.size }
   claim every rank in result { rank.describes(course, all, names) }
@@ -152,6 +153,7 @@ fn topic_sizes(all: [Standing]) -> Map<Label, Int> {
 // The index of each due question, in a plan's order.
 pub fn positions(course: Course, all: [Standing]) -> List<Int> {
   spec rows = topics.names(course.booking.topics, all)
+  claim topics.names(course.booking.topics, all) returns _
   claim result.size == all.count(each => each.due is not none)
   claim every at in result { 0 <= at < all.size }
   claim every at, each in all { result.has(at) == (each.due is not none) }
@@ -175,4 +177,32 @@ pub fn first(course: Course, all: [Standing], count: Int) -> List<Standing> {
   claim if all.all_distinct(each => each.question) { result.all_distinct(each => each.question) }
 
   positions(course, all).first_items(count).map(at => all[at])
+}
+
+// Once the first question is no longer due, the others keep their order.
+pub proof fn the_rest_keep_their_order(course: Course, all: [Standing], next: [Standing], at: Int) {
+  require positions(course, all) returns _, positions(course, next) returns _
+  require positions(course, all).first() == at, next.size == all.size
+  require every i, each in next {
+    if i == at { each.topic == all[i].topic and each.due is none } else { each == all[i] }
+  }
+
+  claim positions(course, next) == positions(course, all)[1..]
+
+  prove next.map(each => each.topic) == all.map(each => each.topic)
+
+  rows = topics.names(course.booking.topics, all)
+  prove topics.names(course.booking.topics, next) == rows
+  rest = positions(course, all)[1..]
+  prove every i in rest { comes_before(course, all, rows, at, i) }
+  prove every j in 0..rest.size {
+    every i in 0..j { comes_before(course, next, rows, rest[i], rest[j]) }
+  } by {
+    pair_keeps_its_order(course, all, next, rows, at, rest[i], rest[j])
+  }
+
+  prove every i in rest { positions(course, next).has(i) }
+  prove every i in positions(course, next) { i != at and positions(course, all).has(i) }
+  prove every i in positions(course, next) { rest.has(i) }
+  there_is_one_order(course, next, rows, positions(course, next), rest)
 }

@@ -1,13 +1,15 @@
-// The rules of NOTES.md that are proved of the reports that `assess` returns. Nothing here is run.
+// The rules of NOTES.md that are proved of what `assess` and `plan` return. Nothing here is run.
 // `assess` itself claims rule 8 and the topics of rule 2, and Course claims rule 9.
-part proofs/rules
+part proofs/rules, proofs/plans
 
 import time { Date, DayNumber }
 import ./course { Course, Requirements }
 import ./ladder { Ladder, Recall }
 import ./mocks { Mock }
+import ./order
+import ./plans { PerDay }
 import ./questions { Answer, Change, Question }
-import ../readiness { Student, assess }
+import ../readiness { Plan, Student, assess, plan }
 import ./standings { Standing }
 
 // The student's report on that day gives the question this standing.
@@ -303,4 +305,54 @@ pub proof fn optional_topics_change_no_report(
       and assess(unlisted, student, today) returns other {
     report == other
   }
+}
+
+// Rule 10. Asking again later in the day hands out no more than what's left of its number.
+pub proof fn plan_is_part_of_the_review_list(
+  course: Course,
+  student: Student,
+  today: Date,
+  per_day: PerDay,
+) {
+  claim if plan(course, student, today, per_day) returns planned
+      and assess(course, student, today) returns report {
+    planned.to_study.size == min(max(per_day - planned.done, 0), report.review.size)
+      and planned.to_study.size <= per_day
+      and planned.to_study.size + planned.more_due == report.review.size
+      and planned.to_study.all_distinct(each => each.question)
+      and planned.to_study.all(each => report.review.has(each) and each.due is not none)
+  }
+
+  standings_are_distinct(course, student.answers, today)
+  if assess(course, student, today) returns report {
+    due = report.standings.filter(each => each.due is not none)
+    permutation_size(report.review, due)
+    prove every each in due { report.review.has(each) }
+  }
+}
+
+// Rule 11. The answer may have any choice.
+pub proof fn answering_the_first_leaves_the_rest(
+  course: Course,
+  student: Student,
+  after: Student,
+  given: Answer,
+  per_day: PerDay,
+  whole: Plan,
+  rest: Plan,
+) {
+  require plan(course, student, given.on, per_day) returns one and one == whole
+  require plan(course, after, given.on, per_day) returns other and other == rest
+  require whole.to_study.size > 0, given.question == whole.to_study[0].question
+  require after.answers == student.answers + [given]
+
+  claim rest.to_study == whole.to_study[1..]
+  claim rest.done == whole.done + 1 and rest.more_due == whole.more_due
+
+  all = standings.replay(course.ladder, course.questions, student.answers, given.on)
+  next = standings.replay(course.ladder, course.questions, after.answers, given.on)
+  at = order.positions(course, all)[0]
+  answer_settles_one_standing(course, student.answers, after.answers, given, at)
+  answer_adds_one_to_done(course, student.answers, given, at)
+  order.the_rest_keep_their_order(course, all, next, at)
 }

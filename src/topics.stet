@@ -84,5 +84,10 @@ pub fn names(required: [Label], all: [Standing]) -> List<Label> {
   claim every name in result { required.has(name) or all.any(each => each.topic == name) }
   claim result.all_distinct(name => name)
 
-  Set.of(required + all.map(each => each.topic)).keys()
+  // Only the questions' topics decide the order, so no answer changes it.
+  claim result == without_repeats(required + all.map(each => each.topic))
+
+  without_repeats(required + all.map(each => each.topic))
 }
+
+fn without_repeats(labels: [Label]) -> List<Label> { Set.of(labels).keys() }

@@ -88,3 +88,66 @@ proof fn sorted_ranks_are_in_order(
     ranks_follow_the_order(course, all, rows, in_order[i], in_order[j])
   }
 }
+
+proof fn there_is_one_order(
+  course: Course,
+  all: [Standing],
+  rows: [Label],
+  one: [Int],
+  other: [Int],
+) {
+  require every j in 0..one.size {
+    every i in 0..j { comes_before(course, all, rows, one[i], one[j]) }
+  }
+
+  require every j in 0..other.size {
+    every i in 0..j { comes_before(course, all, rows, other[i], other[j]) }
+  }
+
+  require one.all(at => other.has(at)), other.all(at => one.has(at))
+  claim one == other
+
+  same_members_sorted(one, other, (i, j) => comes_before(course, all, rows, i, j))
+}
+
+proof fn pair_keeps_its_order(
+  course: Course,
+  all: [Standing],
+  next: [Standing],
+  rows: [Label],
+  at: Int,
+  i: Int,
+  j: Int,
+) {
+  require next.size == all.size
+  require every k, each in next {
+    if k == at { each.topic == all[k].topic and each.due is none } else { each == all[k] }
+  }
+
+  require comes_before(course, all, rows, at, i), comes_before(course, all, rows, at, j)
+  claim comes_before(course, next, rows, i, j) == comes_before(course, all, rows, i, j)
+
+  share_is_kept(course, all, next, rows, at, i)
+  share_is_kept(course, all, next, rows, at, j)
+}
+
+// A topic's never-answered questions go in the course's order, so `at` wasn't in the share of `i`.
+proof fn share_is_kept(
+  course: Course,
+  all: [Standing],
+  next: [Standing],
+  rows: [Label],
+  at: Int,
+  i: Int,
+) {
+  require next.size == all.size, 0 <= i < all.size
+  require every k, each in next {
+    if k == at { each.topic == all[k].topic and each.due is none } else { each == all[k] }
+  }
+
+  require comes_before(course, all, rows, at, i)
+  claim next[i] == all[i] and in_topic(next, all[i].topic) == in_topic(all, all[i].topic)
+  claim if all[i].due is some(:never_answered) {
+    never_answered(next[i..], all[i].topic) == never_answered(all[i..], all[i].topic)
+  }
+}
