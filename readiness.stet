@@ -134,6 +134,13 @@ pub fn assess(course: Course, student: Student, today: Date) -> Report fails Unk
       }
   }
 
+  claim if succeeds {
+    every name in course.booking.topics {
+      result.topics.any(topic => topic.name == name and topic.is_current)
+        == topics.is_current(name, result.standings, course.mastery)
+    }
+  }
+
   // The verdict never disagrees with the topics that are shown beside it.
   claim if succeeds {
     result.may_book
@@ -189,6 +196,14 @@ pub fn plan(course: Course, student: Student, today: Date, per_day: PerDay) -> P
       and result.to_study.size + result.more_due == now.count(each => each.due is not none)
   }
 
+  claim if succeeds {
+    result.forecast?.on == forecast.first_current_day(course, student.answers, today, per_day)
+  }
+
+  claim if succeeds and result.forecast is some(found) {
+    found.passes_missing == passes_missing(course.booking, student.mocks, today, found.on)
+  }
+
   if first_unknown(course, student.answers) is some(unknown) { fail unknown }
 
   all = standings.replay(course.ladder, course.questions, student.answers, today)
@@ -206,6 +221,14 @@ pub fn plan(course: Course, student: Student, today: Date, per_day: PerDay) -> P
 
 // How far the mocks that were sat by `today` fall short of the run on a later day.
 fn passes_missing(booking: Requirements, listed: [Mock], today: Date, later: Date) -> Size {
+  spec passes = mocks.current_run(
+    listed.filter(mock => mock.on <= today),
+    booking.mock_pass_percent,
+    booking.mock_valid_days,
+    later,
+  )
+  claim result == max(booking.mock_run - passes.days.size, 0)
+
   sat = listed.filter(mock => mock.on <= today)
   run = mocks.current_run(sat, booking.mock_pass_percent, booking.mock_valid_days, later)
   max(booking.mock_run - run.days.size, 0)

@@ -4,13 +4,15 @@ part proofs/rules, proofs/plans
 
 import time { Date, DayNumber }
 import ./course { Course, Requirements }
+import ./diary { Evening }
 import ./ladder { Ladder, Recall }
 import ./mocks { Mock }
 import ./order
 import ./plans { PerDay }
 import ./questions { Answer, Change, Question }
-import ../readiness { Plan, Student, assess, plan }
+import ../readiness { Plan, Report, Student, assess, plan }
 import ./standings { Standing }
+import ./topics
 
 // The student's report on that day gives the question this standing.
 spec fn reports(
@@ -355,4 +357,75 @@ pub proof fn answering_the_first_leaves_the_rest(
   answer_settles_one_standing(course, student.answers, after.answers, given, at)
   answer_adds_one_to_done(course, student.answers, given, at)
   order.the_rest_keep_their_order(course, all, next, at)
+}
+
+// Rule 12. There's an evening for each day from `today` on, and `files[i]` is the student's file
+// before the plan of that day. `report` is of the last evening, which may be any up to the forecast
+// day, or up to the 365th after today if no day was found.
+pub proof fn following_the_plans_meets_the_forecast(
+  course: Course,
+  files: [Student],
+  evenings: List<Evening>,
+  today: Date,
+  per_day: PerDay,
+  first: Plan,
+  report: Report,
+) {
+  require evenings.size > 0, files.size == evenings.size + 1
+  require plan(course, files[0], today, per_day) returns _
+  require plan(course, files[0], today, per_day) returns shown and shown == first
+  require every i, evening in evenings {
+    evening.on.day_number() == today.day_number() + i
+      and evening.answers == files[i + 1].answers
+      and plan(course, files[i], evening.on, per_day) returns _
+      and plan(course, files[i], evening.on, per_day) returns planned
+      and evening.carries_out(course, files[i].answers, planned.to_study)
+  }
+
+  spec day = evenings[evenings.size - 1].on
+
+  require assess(course, files[evenings.size], day) returns _
+  require assess(course, files[evenings.size], day) returns latest and latest == report
+  require if first.forecast is some(found) { day <= found.on } else { evenings.size <= 366 }
+
+  claim (first.forecast?.on == day) == every name in course.booking.topics {
+    report.topics.any(topic => topic.name == name and topic.is_current)
+  }
+
+  prove every i, evening in evenings {
+    evening.follows_plan(course, files[i].answers, per_day)
+  } by {
+    carrying_out_is_following(course, files[i], evening, per_day)
+  }
+
+  prove diary.follows_plans(course, files[0].answers, today, per_day, evenings)
+  prove evenings[evenings.size - 1].bears_out(course, first.forecast?.on == day)
+  report_bears_out(
+    course,
+    files[evenings.size],
+    evenings[evenings.size - 1],
+    report,
+    first.forecast?.on == day,
+  )
+}
+
+// The forecast is within 365 days, and its missing passes go by the mocks sat so far.
+pub proof fn forecast_counts_the_passes_left(
+  course: Course,
+  student: Student,
+  today: Date,
+  per_day: PerDay,
+) {
+  spec sat = student.mocks.filter(mock => mock.on <= today)
+
+  claim if plan(course, student, today, per_day) returns planned
+      and planned.forecast is some(found) {
+    0 <= found.on.day_number() - today.day_number() <= 365
+      and found.passes_missing
+        == max(course.booking.mock_run - days_in_run(course.booking, sat, found.on).size, 0)
+  }
+
+  if plan(course, student, today, per_day) returns planned and planned.forecast is some(found) {
+    run_has_the_days_that_count(course.booking, sat, found.on)
+  }
 }

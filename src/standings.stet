@@ -26,8 +26,21 @@ pub spec fn Standing.follows_from(
   today: Date,
 ) -> Bool {
   recall = recall_of(ladder, question, answers, today)
-  overdue = ladder.days_overdue(recall, today.day_number())
   was_answered = answers.any(given => given.question == question.id and given.on <= today)
+  @shows(ladder, question, recall, was_answered, today)
+}
+
+internal spec fn Standing.shows(
+  self,
+  ladder: Ladder,
+  question: Question,
+  recall: Recall,
+  was_answered: Bool,
+  today: Date,
+) -> Bool {
+  require ladder.holds(recall)
+
+  overdue = ladder.days_overdue(recall, today.day_number())
   @question == question.id
     and @topic == question.topic
     and @level == ladder.level(recall, today.day_number())
@@ -67,6 +80,7 @@ internal fn from_recall(
   today: Date,
 ) -> Standing {
   require ladder.holds(recall)
+  claim result.shows(ladder, question, recall, was_answered, today)
 
   due: Reason? = if recall is :placed(_, _) {
     ladder.days_overdue(recall, today.day_number()).map(days => Reason.overdue(days))

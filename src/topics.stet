@@ -72,8 +72,17 @@ pub fn summarize(name: Str, all: [Standing], top: Level, mastery: Mastery) -> To
 // Grouping first keeps this quick however many topics there are.
 pub fn are_current(required: [Label], all: [Standing], top: Level, mastery: Mastery) -> Bool {
   proved require all.all(each => each.level <= top)
+  claim result == every name in required { is_current(name, all, mastery) }
 
   by_topic = all.group_by(each => each.topic)
+  prove every name in required {
+    (by_topic.get(name) else []) == all.filter(each => each.topic == name)
+  }
+
+  prove every name in required {
+    is_current(name, by_topic.get(name) else [], mastery) == is_current(name, all, mastery)
+  }
+
   required.all(name => summarize(name, by_topic.get(name) else [], top, mastery).is_current)
 }
 

@@ -1,4 +1,4 @@
-// Lemmas about what one more answer does to the day's plan.
+// Lemmas that lead from a plan down to the standings and the forecast.
 part of rules
 
 proof fn in_use_are_distinct(course: Course, today: Date) {
@@ -80,4 +80,35 @@ proof fn answer_adds_one_to_done(course: Course, answers: [Answer], given: Answe
     each => plans.is_done(course.ladder, each, answers + [given], today),
     each => plans.is_done(course.ladder, each, answers, today),
   )
+}
+
+proof fn carrying_out_is_following(
+  course: Course,
+  student: Student,
+  evening: Evening,
+  per_day: PerDay,
+) {
+  require plan(course, student, evening.on, per_day) returns _
+  require plan(course, student, evening.on, per_day) returns planned
+    and evening.carries_out(course, student.answers, planned.to_study)
+  claim evening.follows_plan(course, student.answers, per_day)
+}
+
+proof fn report_bears_out(
+  course: Course,
+  student: Student,
+  evening: Evening,
+  report: Report,
+  are_current: Bool,
+) {
+  require student.answers == evening.answers, evening.bears_out(course, are_current)
+  require assess(course, student, evening.on) returns _
+  require assess(course, student, evening.on) returns latest and latest == report
+  claim are_current == every name in course.booking.topics {
+    report.topics.any(topic => topic.name == name and topic.is_current)
+  }
+
+  prove are_current == every name in course.booking.topics {
+    topics.is_current(name, report.standings, course.mastery)
+  }
 }
