@@ -53,4 +53,5 @@ None.
   then in the course's order.
 - A change takes effect as its day begins, so a question that's answered on that day is done.
 - An early answer uses up none of the day's plan, even if it's wrong.
+- A `--plan` number above 2^63 - 1 is a wrong command line.
 - A forecast looks no further than 9999-12-31, the last date there is.

@@ -2,6 +2,7 @@
 
 A Stet library, with a small command, that replays a learner's answers and mock exams. It reports
 readiness by topic and today's review list, and says whether they may book the real theory test.
+It can also plan each day's studying, and forecast when the required topics will be current.
 
     stet build src/readiness/main.stet -o tmp/readiness
     tmp/readiness demo/course.json demo/student.json --on 2027-01-07
@@ -67,6 +68,39 @@ printed under "Mocks passed in a row", each line only if its number is above 0:
 - A wrong answer, early or not, drops it to level 0 and starts that level's interval.
 - From the date of a change, a question starts afresh. From the date it's retired, it's left out.
 
+## The daily plan
+The review list can run to hundreds. `--plan N` replaces it with a plan of N questions a day, where N is a
+whole number of at least 1. With `--plan 1`, the report above ends:
+
+```
+Plan: 1 to do, 0 done, 1 more due.
+At 1 a day, all answered right, required topics are current on 2027-01-10.
+Mock passes still missing on that day: 1
+
+To study    Topic  Level  Why
+town-limit  signs  0      answer changed
+```
+
+**The order.** The required topics' due questions come first, and then the others'. Each part goes:
+1. Those whose answer changed, in the course's order.
+2. Those due or overdue on the mastery level or lower: most overdue first, then in the course's order.
+3. Those never answered. Each comes from the topic that has the largest fraction of its questions never
+   answered and not yet placed, or on a tie from the earlier one in the table. A topic's own go in the
+   course's order.
+4. Those above the mastery level, ordered as in 2.
+
+**The size.** A question is *done* if it was due when the day began and has been answered that day, right
+or wrong, planned or not. The plan is the first N minus done, so asking again doesn't hand out another N.
+"More due" counts the rest of the review list.
+
+**The forecast** is the first day at whose end every required topic would be current, if the student
+answered every day's plan right and nothing else. It looks up to 365 days ahead, and says so if it finds
+no day. It allows for fading and for the course's coming changes and retirements, and leaves out the
+student's entries with a later date. The passes missing are how far the run would fall short on that day
+if no more mocks were sat, and some may have expired by then.
+
+**Mistakes and days off usually delay it, and a forecast never opens booking.** Go by the verdict on the day.
+
 ## The library
 It reads no file and no clock. In another project, run `stet add DIR school/readiness`, where DIR is
 this folder, and then:
@@ -83,6 +117,9 @@ pub fn may_book(course_json: Str, student_json: Str, today: Date) -> Bool {
 `Course.new` and `Student { answers, mocks }` take values instead of JSON. The report also has
 `topics`, `mock_run`, `passes_too_old`, `passes_same_day`, `review`, and each question's level in
 `standings`.
+
+`readiness.plan(course, student, today, per_day)` returns `to_study`, `done`, `more_due` and a `forecast`,
+which has `on` and `passes_missing`, or is none if no day was found.
 
 ## What's proved
 These hold of every report that `readiness.assess` returns, for any course, student and day. They're
@@ -113,13 +150,27 @@ stated in [src/rules.stet](src/rules.stet), and on `assess` and the functions th
   overdue, then in the course's order.
 - **Order.** Answers and mocks are taken by date, and one day's in the order listed.
 
-`assess` refuses a student only for an answer to a question that the course lacks. `Course.new`
+These hold of every plan that `readiness.plan` returns:
+
+- **The plan** is the first N minus done questions of the review list, taken in the plan's order, or as many
+  as there are. So it never has more than N, a question twice, or one that isn't due. "Done" and "more
+  due" count just what's said above.
+- **Its order** is as above. For step 3, what's proved is that questions go by the fraction of their topic
+  that's never answered from them on. That this equals picking them one at a time is only tested.
+- **Answering its first question** that day, right or wrong, leaves exactly the rest of it.
+- **The forecast.** A student who drops any entries with a later date, and then answers just each day's
+  plan, right and in any order, first has every required topic current on the forecast day. If there's
+  no forecast, they don't within 365 days. [src/diary.stet](src/diary.stet) defines following the plans.
+- **The passes missing** are how far the mocks sat by the report's day fall short of the run on that day.
+
+`assess` and `plan` refuse a student only for an answer to a question that the course lacks. `Course.new`
 refuses just a repeated id, a topic that two questions write in different ways, a mastery level above
 the top and, if optional topics are listed, a topic in both lists or a question's topic in neither.
 Otherwise it keeps what it's given.
 
-The proofs start at a `Course` and a `Student`, and stop at the `Report`. Only one goes further: no
-call of the library panics, even on damaged JSON. None says how much time or memory a call takes.
+The proofs start at a `Course` and a `Student`, and stop at the `Report` or the `Plan`. Only one goes
+further: no call of the library panics, even on damaged JSON. None says how much time or memory a call
+takes.
 
 **Checked at run time,** as the files are read: the limits on each value, such as an interval of at
 least a day, a score within its total, names with no space around them, and changes in date order.
@@ -127,6 +178,7 @@ Code that builds such a value itself panics if it's outside those limits.
 
 **Only tested:** what's read from the files, which ways of typing a choice or a topic count as the
 same, which question or topic a refusal names, finding today's date, the order of the topics, the
-printout and the exit codes. The tests also compare whole reports with a day-by-day model, on generated
-ladders, mastery rules and booking requirements, run the built command on 500,000 answers and on 500,000
-mocks, and call the library from another project.
+printout and the exit codes. The tests also compare whole reports, plans and forecasts with a day-by-day
+model, on generated ladders, mastery rules and booking requirements, run the built command on 500,000
+answers and on 500,000 mocks, and call the library from another project. With 1,000 questions and 20,000
+answers, they allow a forecast that finds no day one second of processor time.
