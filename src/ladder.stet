@@ -181,7 +181,6 @@ pub proof fn answered_today_is_not_due(ladder: Ladder, attempts: [Attempt], toda
   claim ladder.days_overdue(ladder.replayed(attempts), today) is none
 
   by_day_is_sorted(attempts)
-  prove by_day(attempts)[attempts.size - 1].day == today
 }
 
 // The attempts that happened before one on `day` that's listed between `above` and `below`.

@@ -192,17 +192,13 @@ pub proof fn the_rest_keep_their_order(course: Course, all: [Standing], next: [S
   prove next.map(each => each.topic) == all.map(each => each.topic)
 
   rows = topics.names(course.booking.topics, all)
-  prove topics.names(course.booking.topics, next) == rows
   rest = positions(course, all)[1..]
-  prove every i in rest { comes_before(course, all, rows, at, i) }
   prove every j in 0..rest.size {
     every i in 0..j { comes_before(course, next, rows, rest[i], rest[j]) }
   } by {
     pair_keeps_its_order(course, all, next, rows, at, rest[i], rest[j])
   }
 
-  prove every i in rest { positions(course, next).has(i) }
   prove every i in positions(course, next) { i != at and positions(course, all).has(i) }
-  prove every i in positions(course, next) { rest.has(i) }
   there_is_one_order(course, next, rows, positions(course, next), rest)
 }

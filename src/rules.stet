@@ -328,7 +328,6 @@ pub proof fn plan_is_part_of_the_review_list(
   standings_are_distinct(course, student.answers, today)
   if assess(course, student, today) returns report {
     due = report.standings.filter(each => each.due is not none)
-    permutation_size(report.review, due)
     prove every each in due { report.review.has(each) }
   }
 }
@@ -392,11 +391,7 @@ pub proof fn following_the_plans_meets_the_forecast(
     report.topics.any(topic => topic.name == name and topic.is_current)
   }
 
-  prove every i, evening in evenings {
-    evening.follows_plan(course, files[i].answers, per_day)
-  } by {
-    carrying_out_is_following(course, files[i], evening, per_day)
-  }
+  prove every i, evening in evenings { evening.follows_plan(course, files[i].answers, per_day) }
 
   prove diary.follows_plans(course, files[0].answers, today, per_day, evenings)
   prove evenings[evenings.size - 1].bears_out(course, first.forecast?.on == day)

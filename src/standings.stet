@@ -144,8 +144,6 @@ pub proof fn one_more_answer(rungs: Ladder, question: Question, answers: [Answer
   if extra.question == question.id {
     prove question.marked(answers + [extra], extra.on) == attempts + [question.mark(extra)]
     latest_answer_is_replayed_last(rungs, attempts, question.mark(extra), [])
-  } else {
-    prove question.marked(answers + [extra], extra.on) == attempts
   }
 }
 

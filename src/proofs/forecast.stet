@@ -77,17 +77,6 @@ proof fn cards_give_the_standings(
   claim if standings.replay(course.ladder, course.questions, answers, day) returns all {
     all == shown
   }
-
-  if standings.replay(course.ladder, course.questions, answers, day) returns all {
-    prove all.size == cards.size
-    prove every i, card in cards {
-      all[i].follows_from(course.ladder, card.question, answers, day)
-    }
-
-    prove every i, card in cards { all[i] == shown[i] } by {
-      prove card.tracks(course.ladder, answers, day)
-    }
-  }
 }
 
 // A second right answer on one day is early, so only the first is a step.
@@ -113,9 +102,6 @@ proof fn right_answers_are_one_step(
     rest = added[..added.size - 1]
     right_answers_are_one_step(rungs, question, so_far, rest, day)
     standings.one_more_answer(rungs, question, so_far + rest, last)
-    prove so_far + added == (so_far + rest) + [last]
-  } else {
-    prove so_far + added == so_far
   }
 }
 
@@ -157,8 +143,6 @@ proof fn cards_track_the_plan(
 
   claim is_after_plan(course, studied, evening)
 
-  prove studied.map(card => card.question) == cards.map(card => card.question)
-  prove every card in cards { course.questions.has(card.question) }
   prove every i, card in studied { card.tracks(course.ladder, evening.answers, evening.on) } by {
     card_tracks_the_plan(course, cards[i], before, planned, evening)
   }
@@ -174,9 +158,7 @@ proof fn card_tracks_the_night(rungs: Ladder, card: Card, evening: Evening, day:
   question = card.question
   prove evening.on < day
   prove every change in question.changes { (change.on <= evening.on) == (change.on < day) }
-  if question.changes.any(change => change.on == day) {
-    prove question.marked(evening.answers, day).size == 0
-  } else {
+  if not question.changes.any(change => change.on == day) {
     filter_same(
       evening.answers,
       given => question.counts(given, day),
@@ -210,7 +192,6 @@ proof fn cards_track_the_night(
 
   claim is_before_plan(course, next, 0, evening.answers, day)
 
-  prove evening.on < day
   retired_stay_retired(course.questions, evening.on, day)
   cards_retire_with_their_questions(cards, day)
   prove next.map(card => card.question) == kept.map(card => card.question)

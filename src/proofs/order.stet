@@ -18,43 +18,9 @@ spec fn Rank.describes(self, course: Course, all: [Standing], rows: [Label]) -> 
     }
 }
 
-proof fn fractions_are_ordered(a: Rank, b: Rank, c: Rank) {
-  require a.topic_size >= 1, b.topic_size >= 1, c.topic_size >= 1
-
-  spec ab = a.unplaced * b.topic_size - b.unplaced * a.topic_size
-  spec bc = b.unplaced * c.topic_size - c.unplaced * b.topic_size
-  spec ac = a.unplaced * c.topic_size - c.unplaced * a.topic_size
-  claim if ab >= 0 and bc >= 0 { ac >= 0 and (ac == 0) == (ab == 0 and bc == 0) }
-
-  prove ac * b.topic_size == ab * c.topic_size + bc * a.topic_size
-}
-
-proof fn ranks_are_ordered(a: Rank, b: Rank, c: Rank) {
-  require a.topic_size >= 1, b.topic_size >= 1, c.topic_size >= 1
-  claim if a.is_before(b) and b.is_before(c) { a.is_before(c) }
-  claim if a.is_before(c) { a.is_before(b) or b.is_before(c) }
-
-  fractions_are_ordered(a, b, c)
-  fractions_are_ordered(c, b, a)
-}
-
 proof fn ranks_can_be_sorted(found: [Rank]) {
   require every rank in found { rank.topic_size >= 1 }
   claim is_strict_weak_order(found, (a, b) => a.is_before(b))
-
-  prove every a in found {
-    every b in found {
-      every c in found {
-        if a.is_before(c) {
-          a.is_before(b) or b.is_before(c)
-        } else {
-          not (a.is_before(b) and b.is_before(c))
-        }
-      }
-    }
-  } by {
-    ranks_are_ordered(a, b, c)
-  }
 }
 
 proof fn fewer_are_left_later(all: [Standing], i: Int, j: Int) {

@@ -8,8 +8,6 @@ proof fn in_use_are_distinct(course: Course, today: Date) {
 proof fn standings_are_distinct(course: Course, answers: [Answer], today: Date) {
   claim standings.replay(course.ladder, course.questions, answers, today)
     .all_distinct(each => each.question)
-
-  in_use_are_distinct(course, today)
 }
 
 proof fn answer_settles_one_standing(
@@ -46,10 +44,8 @@ proof fn due_since_morning(rungs: Ladder, question: Question, answers: [Answer],
   claim standings.recall_of(rungs, question, answers.filter(given => given.on < today), today)
     == recall
 
-  marked_in_order(question, answers, today, today)
   if answers.first_where(given => given.question == question.id and given.on == today)
       is some(latest) {
-    prove question.counts(latest, today)
     prove question.marked(answers, today).has(question.mark(latest))
     ladder.answered_today_is_not_due(rungs, question.marked(answers, today), today.day_number())
   }
@@ -72,26 +68,12 @@ proof fn answer_adds_one_to_done(course: Course, answers: [Answer], given: Answe
 
   in_use_are_distinct(course, today)
   due_since_morning(course.ladder, in_use[at], answers, today)
-  prove (answers + [given]).filter(each => each.on < today)
-    == answers.filter(each => each.on < today)
   count_differs_at(
     in_use,
     at,
     each => plans.is_done(course.ladder, each, answers + [given], today),
     each => plans.is_done(course.ladder, each, answers, today),
   )
-}
-
-proof fn carrying_out_is_following(
-  course: Course,
-  student: Student,
-  evening: Evening,
-  per_day: PerDay,
-) {
-  require plan(course, student, evening.on, per_day) returns _
-  require plan(course, student, evening.on, per_day) returns planned
-    and evening.carries_out(course, student.answers, planned.to_study)
-  claim evening.follows_plan(course, student.answers, per_day)
 }
 
 proof fn report_bears_out(
@@ -106,9 +88,5 @@ proof fn report_bears_out(
   require assess(course, student, evening.on) returns latest and latest == report
   claim are_current == every name in course.booking.topics {
     report.topics.any(topic => topic.name == name and topic.is_current)
-  }
-
-  prove are_current == every name in course.booking.topics {
-    topics.is_current(name, report.standings, course.mastery)
   }
 }
