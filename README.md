@@ -157,11 +157,13 @@ These hold of every plan that `readiness.plan` returns:
   due" count just what's said above.
 - **Its order** is as above. For step 3, what's proved is that questions go by the fraction of their topic
   that's never answered from them on. That this equals picking them one at a time is only tested.
-- **Answering its first question** that day, right or wrong, leaves exactly the rest of it.
+- **Answering its first question** that day, right or wrong, leaves exactly the rest of it. The proof adds
+  the answer at the end of the student's list.
 - **The forecast.** A student who drops any entries with a later date, and then answers just each day's
   plan, right and in any order, first has every required topic current on the forecast day. If there's
   no forecast, they don't within 365 days. [src/diary.stet](src/diary.stet) defines following the plans.
-- **The passes missing** are how far the mocks sat by the report's day fall short of the run on that day.
+- **The passes missing** are how far the mocks sat by the report's day fall short of the run on the
+  forecast day.
 
 `assess` and `plan` refuse a student only for an answer to a question that the course lacks. `Course.new`
 refuses just a repeated id, a topic that two questions write in different ways, a mastery level above
