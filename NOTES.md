@@ -20,6 +20,8 @@ None.
 12. A student who follows the plans, answering right, first has every required topic current on the
     forecast day. Entries that were already dated after the report's day play no part.
 13. A forecast never opens booking.
+14. No plan has a question on a day off.
+15. Listing days off never changes a level, the review list or whether booking is open.
 
 ## Other rules
 - An early right answer changes nothing: it neither restarts the interval nor puts off fading.
@@ -55,3 +57,6 @@ None.
 - An early answer uses up none of the day's plan, even if it's wrong.
 - A `--plan` number above 2^63 - 1 is a wrong command line.
 - A forecast looks no further than 9999-12-31, the last date there is.
+- By rules 12 and 14, a forecast supposes that nothing is answered on a day off. Such days count toward
+  its 365, and it can fall on one, as when the last unmastered question is retired then.
+- All seven weekdays may be rest days, and a period away may be of any length, past or future.
