@@ -7,6 +7,7 @@ must not panic
 import json { Json }
 import time { Date }
 import ./src/course as courses
+import ./src/days_off
 import ./src/forecast
 import ./src/ladder
 import ./src/mocks
@@ -34,6 +35,10 @@ pub type Label = questions.Label
 pub type Answer = questions.Answer
 pub type Mock = mocks.Mock
 
+// When a student takes days off.
+pub type Weekday = days_off.Weekday
+pub type Period = days_off.Period
+
 // The parts of a report.
 pub type Topic = topics.Topic
 pub type Standing = standings.Standing
@@ -43,7 +48,13 @@ pub type Reason = standings.Reason
 pub type PerDay = plans.PerDay
 
 // The dates may be in any order, but entries of the same day go in the order that they happened.
-pub data Student is Json { answers: List<Answer>, mocks: List<Mock> }
+pub data Student is Json {
+  answers: List<Answer>,
+  mocks: List<Mock>,
+  // A day that's in either of these is a day off.
+  rest_days: List<Weekday> = [],
+  away: List<Period> = [],
+}
 
 pub data Report {
   may_book: Bool,

@@ -136,3 +136,12 @@ test "a question that changed today is done once it's answered, unless it's reti
   expect done_on_day_4(changed, ["A", "B"]) == 1
   expect done_on_day_4(Question { ..changed, retired_on: day(4) }, ["B"]) == 0
 }
+
+test "days off are read as they're listed, and a file without them has none" {
+  fields = `"rest_days": ["sunday", "monday", "sunday"],`
+    + `"away": [{"from": "2027-01-08", "to": "2027-01-11"}], "mocks"`
+  listed = Student.from_json(valid_student.replace(`"mocks"`, fields))
+  expect listed.rest_days == [:sunday, :monday, :sunday]
+  expect listed.away == [Period { from: day(8), to: day(11) }]
+  expect Student.from_json(valid_student) == Student { ..listed, rest_days: [], away: [] }
+}

@@ -458,3 +458,60 @@ test "the questions a day are a whole number of at least 1" with scenarios {
     expect run_plan(per_day) is CommandResult { exit_code: 2, stdout: "", .. }
   })
 }
+
+const holiday_course = `{"ladder": {"interval_days": [1, 2, 5, 14], "fade_days": 7},`
+  + `"mastery": {"level": 2, "percent": 100}, "booking": {"topics": ["signs"],`
+  + `"mock_run": 1, "mock_pass_percent": 86, "mock_valid_days": 30},`
+  + `"questions": [{"id": "s1", "topic": "signs", "answer": "A"},`
+  + `{"id": "t1", "topic": "towing", "answer": "A"},`
+  + `{"id": "t2", "topic": "towing", "answer": "A"}]}`
+
+fn period(from: Str, to: Str) -> Text { `{"from": "` + from + `", "to": "` + to + `"}` }
+fn away(periods: [Text]) -> Text { `"away": [` + periods.join(",") + `]` }
+
+// Writes the files of a student who may book on 2027-01-07, with these further fields and answers.
+fn write_holiday(fields: [Text], answers: [Text] = []) {
+  all = [answer("s1", "2027-01-03"), answer("s1", "2027-01-05")] + answers
+  history = [`"answers": [` + all.join(",") + `]`, `"mocks": [` + pass("2027-01-06") + `]`]
+  write_file("course", holiday_course)
+  write_file("student", `{` + (history + fields).join(",") + `}`)
+}
+
+test "days off that are written wrongly are refused by the field's name" with scenarios {
+  not_a_weekday =
+    `"rest_days[0]": must be monday, tuesday, wednesday, thursday, friday, saturday or sunday`
+  cases: List<(Text, Text)> = [
+    (`"rest_days": ["Sunday"]`, not_a_weekday),
+    (`"rest_days": ["sun"]`, not_a_weekday),
+    (`"rest_days": null`, `"rest_days": is null`),
+    (`"away": null`, `"away": is null`),
+    (`"away": [{"from": "2027-01-08"}]`, `"away[0].to": is needed`),
+    (`"away": [{"to": "2027-01-08"}]`, `"away[0].from": is needed`),
+    (away([period("2027-01-08", "2027-01-07")]), `"away[0]": can't end before it begins`),
+  ]
+  flags = each("", " --plan 4")
+  scenarios.run(main, autostart: false, () => {
+    for (field, message) in cases {
+      write_holiday([field])
+      expect run_command("course student{flags}") == refused("student: {message}")
+    }
+  })
+}
+
+test "questions fade and passes expire while a student is away" with scenarios {
+  scenarios.run(main, autostart: false, () => {
+    write_holiday([away([period("2027-01-07", "2027-02-28")])])
+    (faded, expired) = (printed_on("2027-01-17"), printed_on("2027-02-06"))
+    expect faded.starts_with("Booking is closed")
+    expect faded.lines().last_items(4) == [
+      "To review  Topic   Level  Why",
+      "t1         towing  0      never answered",
+      "t2         towing  0      never answered",
+      "s1         signs   1      7 days overdue",
+    ]
+    expect expired.contains("\n- Passes too old to count: 1\n")
+
+    write_holiday([])
+    expect printed_on("2027-01-17") == faded and printed_on("2027-02-06") == expired
+  })
+}

@@ -1,0 +1,24 @@
+// The days on which a student isn't asked to study.
+import time { Date }
+
+// The numbers are those of `Date.weekday`.
+pub table Weekday | number: Int {
+  monday          | 1
+  tuesday         | 2
+  wednesday       | 3
+  thursday        | 4
+  friday          | 5
+  saturday        | 6
+  sunday          | 7
+}
+
+// Both ends are part of it.
+pub data Period { from: Date, to: Date } where from <= to, "can't end before it begins"
+
+pub data DaysOff { rest_days: List<Weekday> = [], away: List<Period> = [] }
+
+pub fn DaysOff.has(self, day: Date) -> Bool {
+  weekday = day.weekday()
+  @rest_days.any(rest => rest.number == weekday)
+    or @away.any(period => period.from <= day <= period.to)
+}
