@@ -7,7 +7,7 @@ must not panic
 import json { Json }
 import time { Date }
 import ./src/course as courses
-import ./src/days_off
+import ./src/days_off { DaysOff }
 import ./src/forecast
 import ./src/ladder
 import ./src/mocks
@@ -70,7 +70,8 @@ pub data Report {
 }
 
 pub data Plan {
-  to_study: List<Standing>,
+  is_day_off: Bool,
+  to_study: List<Standing>,  // This is empty on a day off.
   done: Size,  // The questions that were due when the day began, and have been answered on it.
   more_due: Size,  // The questions on the review list that aren't in `to_study`.
   forecast: Forecast?,  // This is none if no day is found within `forecast_days`.
@@ -94,6 +95,8 @@ pub UnknownQuestion is Shown {
 pub fn Student.from_json(source: [u8]) -> Student fails json.Error {
   json.decode_strict<Student>(source)
 }
+
+internal fn Student.days_off(self) -> DaysOff { DaysOff { rest_days: @rest_days, away: @away } }
 
 pub fn assess(course: Course, student: Student, today: Date) -> Report fails UnknownQuestion {
   claim succeeds
@@ -203,12 +206,18 @@ pub fn plan(course: Course, student: Student, today: Date, per_day: PerDay) -> P
   spec now = standings.replay(course.ladder, course.questions, student.answers, today)
   claim if succeeds {
     result.done == plans.done(course, student.answers, today)
-      and result.to_study == order.first(course, now, max(per_day - result.done, 0))
+      and result.is_day_off == student.days_off().has(today)
       and result.to_study.size + result.more_due == now.count(each => each.due is not none)
   }
 
+  claim if succeeds and result.is_day_off { result.to_study.is_empty() }
+  claim if succeeds and not result.is_day_off {
+    result.to_study == order.first(course, now, max(per_day - result.done, 0))
+  }
+
   claim if succeeds {
-    result.forecast?.on == forecast.first_current_day(course, student.answers, today, per_day)
+    result.forecast?.on
+      == forecast.first_current_day(course, student.answers, today, per_day, student.days_off())
   }
 
   claim if succeeds and result.forecast is some(found) {
@@ -219,12 +228,15 @@ pub fn plan(course: Course, student: Student, today: Date, per_day: PerDay) -> P
 
   all = standings.replay(course.ladder, course.questions, student.answers, today)
   done = plans.done(course, student.answers, today)
-  to_study = plans.to_study(course, all, per_day, done)
+  off = student.days_off()
+  is_day_off = off.has(today)
+  to_study = plans.to_study(course, all, per_day, done, is_day_off)
   Plan {
+    is_day_off,
     more_due: all.count(each => each.due is not none) - to_study.size,
     to_study,
     done,
-    forecast: forecast.first_current_day(course, student.answers, today, per_day).map(on => {
+    forecast: forecast.first_current_day(course, student.answers, today, per_day, off).map(on => {
       Forecast { on, passes_missing: passes_missing(course.booking, student.mocks, today, on) }
     }),
   }

@@ -1,6 +1,7 @@
 // What it means to follow the plans, for the claims about the forecast. Nothing here is run.
 import time { Date }
 import ./course { Course }
+import ./days_off { DaysOff }
 import ./plans { PerDay }
 import ./questions { Answer }
 import ./standings { Standing }
@@ -29,11 +30,17 @@ pub spec fn Evening.carries_out(
   }
 }
 
-pub spec fn Evening.follows_plan(self, course: Course, before: [Answer], per_day: PerDay) -> Bool {
+pub spec fn Evening.follows_plan(
+  self,
+  course: Course,
+  before: [Answer],
+  per_day: PerDay,
+  off: DaysOff,
+) -> Bool {
   opaque
   if standings.replay(course.ladder, course.questions, before, @on) returns all
       and plans.done(course, before, @on) returns done
-      and plans.to_study(course, all, per_day, done) returns planned {
+      and plans.to_study(course, all, per_day, done, off.has(@on)) returns planned {
     return @carries_out(course, before, planned)
   }
 
@@ -46,11 +53,12 @@ pub spec fn follows_plans(
   answers: [Answer],
   today: Date,
   per_day: PerDay,
+  off: DaysOff,
   evenings: [Evening],
 ) -> Bool {
   every i, evening in evenings {
     evening.on.day_number() == today.day_number() + i
-      and evening.follows_plan(course, answers_before(answers, evenings, i), per_day)
+      and evening.follows_plan(course, answers_before(answers, evenings, i), per_day, off)
   }
 }
 

@@ -1,8 +1,10 @@
-// When the required topics would be current, for a student who answers every plan right.
+// When the required topics would be current, for a student who answers every plan right. A day off
+// has an empty plan, but passes like any other, and a retirement can make a topic current on it.
 part proofs/forecast
 
 import time { Date }
 import ./course { Course }
+import ./days_off { DaysOff }
 import ./diary { Evening }
 import ./ladder { Attempt, Ladder, Recall }
 import ./plans { PerDay }
@@ -16,11 +18,17 @@ pub const horizon_days = 365
 // replaying the whole history for each.
 data Card { question: Question, recall: Recall, was_answered: Bool }
 
-pub fn first_current_day(course: Course, answers: [Answer], today: Date, per_day: PerDay) -> Date? {
+pub fn first_current_day(
+  course: Course,
+  answers: [Answer],
+  today: Date,
+  per_day: PerDay,
+  off: DaysOff,
+) -> Date? {
   spec last = if result is some(found) { found.day_number() - today.day_number() } else { 365 }
   claim 0 <= last <= 365
   claim every evenings: List<Evening> {
-    if diary.follows_plans(course, answers, today, per_day, evenings) {
+    if diary.follows_plans(course, answers, today, per_day, off, evenings) {
       every i, evening in evenings {
         i > last or evening.bears_out(course, result is not none and i == last)
       }
@@ -34,18 +42,19 @@ pub fn first_current_day(course: Course, answers: [Answer], today: Date, per_day
     invariant are_on(course.ladder, cards)
     invariant day.day_number() == today.day_number() + past
     invariant every evenings: List<Evening> {
-      if diary.follows_plans(course, answers, today, per_day, evenings) and past < evenings.size {
+      if diary.follows_plans(course, answers, today, per_day, off, evenings)
+          and past < evenings.size {
         is_before_plan(course, cards, done, diary.answers_before(answers, evenings, past), day)
       }
     }
 
     invariant every evenings: List<Evening> {
-      if diary.follows_plans(course, answers, today, per_day, evenings) {
+      if diary.follows_plans(course, answers, today, per_day, off, evenings) {
         every i, evening in evenings { i >= past or evening.bears_out(course, false) }
       }
     }
 
-    if study(course, edit cards, day, per_day, done) { return day }
+    if study(course, edit cards, day, per_day, off, done) { return day }
     day = try day.plus_days(1)
     done = 0
     spec studied = cards
@@ -96,21 +105,28 @@ fn card_for(ladder: Ladder, question: Question, answers: [Answer], today: Date) 
 }
 
 // Answers what's left of the day's plan, and returns whether every required topic is then current.
-fn study(course: Course, edit cards: List<Card>, day: Date, per_day: PerDay, done: Size) -> Bool {
+fn study(
+  course: Course,
+  edit cards: List<Card>,
+  day: Date,
+  per_day: PerDay,
+  off: DaysOff,
+  done: Size,
+) -> Bool {
   proved require are_on(course.ladder, cards)
   claim are_on(course.ladder, cards)
   claim every before: List<Answer> {
     every evening: Evening {
       if is_before_plan(course, old cards, done, before, day)
           and evening.on == day
-          and evening.follows_plan(course, before, per_day) {
+          and evening.follows_plan(course, before, per_day, off) {
         is_after_plan(course, cards, evening) and evening.bears_out(course, result)
       }
     }
   }
 
   at_start = standings_of(course.ladder, cards, day)
-  planned = plans.to_study(course, at_start, per_day, done)
+  planned = plans.to_study(course, at_start, per_day, done, off.has(day))
   answer_right(course.ladder, edit cards, planned, day)
   at_end = standings_of(course.ladder, cards, day)
   are_current =
@@ -119,7 +135,7 @@ fn study(course: Course, edit cards: List<Card>, day: Date, per_day: PerDay, don
     every evening: Evening {
       if is_before_plan(course, old cards, done, before, day)
           and evening.on == day
-          and evening.follows_plan(course, before, per_day) {
+          and evening.follows_plan(course, before, per_day, off) {
         is_after_plan(course, cards, evening) and evening.bears_out(course, are_current)
       }
     }

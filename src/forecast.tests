@@ -1,4 +1,5 @@
 import ./course { Requirements }
+import ./days_off { Period, Weekday }
 import ./helpers { day }
 import ./ladder { Intervals }
 import ./questions { Change, Label }
@@ -20,20 +21,65 @@ fn bank_of(size: Size) -> List<Question> {
   List.filled_by(size, i => Question { id: "q{i}", topic: names[i % 4], answer: "A" })
 }
 
+const no_days_off = DaysOff {}
+
+fn away(from: Int, to: Int) -> DaysOff {
+  DaysOff { away: [Period { from: day(from), to: day(to) }] }
+}
+
 test "the 365th day after the report's is the last that's tried" {
-  expect first_current_day(school(bank_of(2), [1, 365, 5]), [], day(1), 2) == day(366)
-  expect first_current_day(school(bank_of(2), [1, 366, 5]), [], day(1), 2) is none
+  expect first_current_day(school(bank_of(2), [1, 365, 5]), [], day(1), 2, no_days_off) == day(366)
+  expect first_current_day(school(bank_of(2), [1, 366, 5]), [], day(1), 2, no_days_off) is none
 }
 
 test "the forecast stops at the end of the calendar" {
   last = Date { year: 9999, month: 12, day: 31 }
-  expect first_current_day(school(bank_of(2)), [], Date { ..last, day: 29 }, 2) == last
-  expect first_current_day(school(bank_of(2)), [], Date { ..last, day: each(30, 31) }, 2) is none
+  expect first_current_day(school(bank_of(2)), [], Date { ..last, day: 29 }, 2, no_days_off) == last
+  expect first_current_day(
+    school(bank_of(2)),
+    [],
+    Date { ..last, day: each(30, 31) },
+    2,
+    no_days_off,
+  ) is none
 }
 
 test "too few a day never catch up with fading, and no number beats the intervals" {
-  expect first_current_day(school(bank_of(100)), [], day(1), 1) is none
-  expect first_current_day(school(bank_of(100)), [], day(1), Int.max_value()) == day(3)
+  expect first_current_day(school(bank_of(100)), [], day(1), 1, no_days_off) is none
+  expect first_current_day(school(bank_of(100)), [], day(1), Int.max_value(), no_days_off) == day(3)
+}
+
+// With no days off, both questions are answered on day 1, a Friday, and are mastered on day 3.
+fn pair_current_on(off: DaysOff) -> Date? {
+  first_current_day(school(bank_of(2)), [], day(1), 2, off)
+}
+
+test "a day off delays the forecast only if there was something to answer on it" {
+  expect pair_current_on(DaysOff { rest_days: [:saturday] }) == day(3)
+  expect pair_current_on(DaysOff { rest_days: [:saturday, :sunday] }) == day(4)
+  expect pair_current_on(away(1, 1)) == day(4)
+  expect pair_current_on(away(4, 99)) == day(3)
+}
+
+test "what fades on a long holiday has to be learned again" {
+  expect pair_current_on(away(2, 8)) == day(9)
+  expect pair_current_on(away(2, 9)) == day(12)
+}
+
+test "days off count toward the 365" {
+  expect pair_current_on(away(1, 363)) == day(366)
+  expect pair_current_on(away(1, 364)) is none
+  expect pair_current_on(DaysOff { rest_days: Weekday.all }) is none
+}
+
+test "a retirement can make the topics current on a day off" {
+  var bank = bank_of(4)
+  bank[3].retired_on = day(6)
+  answers = ["q0", "q1"].flat_map(question => {
+    [1, 3].map(on => Answer { on: day(on), question, choice: "A" })
+  })
+
+  expect first_current_day(school(bank), answers, day(4), 2, away(4, 99)) == day(6)
 }
 
 test "a student who follows the plans is ready on the forecast day, which never moves" {
@@ -42,7 +88,8 @@ test "a student who follows the plans is ready on the forecast day, which never 
   bank[1].retired_on = day(6)
   course = school(bank)
   per_day: PerDay = each(5, 9, 20, 60)
-  var student = Student { answers: [], mocks: [] }
+  off = each(no_days_off, DaysOff { rest_days: [:friday, :sunday] }, away(3, 20))
+  var student = Student { answers: [], mocks: [], rest_days: off.rest_days, away: off.away }
   promised = readiness.plan(course, student, day(1), per_day).forecast else panic("there's a day")
   for on in day(1).through(promised.on) {
     plan = readiness.plan(course, student, on, per_day)

@@ -1,6 +1,7 @@
 // Compares `assess` and `plan` with a model that lives through each day in turn, and shares none of
 // their code.
 import ./course { Course, Requirements }
+import ./days_off { Period, Weekday }
 import ./helpers { day }
 import ./ladder { Ladder }
 import ./mocks { Mock, Percent }
@@ -25,8 +26,13 @@ table Id | topic: Subject {
   tram   | :signs
 }
 
+// Longer lists would leave few days to study on.
+type RestDays = List<Weekday> where it.size <= 7
+type Trips = List<Trip> where it.size <= 3
+
 data Reply { on: Day, id: Id, choice: Choice }
 data Sitting { on: Day, score: Few }  // The score is out of 3.
+data Trip { from: Day, days: Day }
 
 data World {
   intervals: Spans,
@@ -42,6 +48,8 @@ data World {
   retirements: List<(Id, Day)>,
   replies: List<Reply>,
   sittings: List<Sitting>,
+  rest_days: RestDays,
+  trips: Trips,
 }
 
 fn World.top(self) -> Size { @intervals.size - 1 }
@@ -233,7 +241,8 @@ fn World.student(self, ids: [Id]) -> Student {
   })
 
   sat = @sittings.map(each => Mock { on: day(each.on), score: u32(each.score), out_of: 3 })
-  Student { answers, mocks: sat }
+  away = @trips.map(trip => Period { from: day(trip.from), to: day(trip.from + trip.days - 1) })
+  Student { answers, mocks: sat, rest_days: @rest_days, away }
 }
 
 // Runs the real library, as if only these questions had ever existed.
@@ -322,13 +331,21 @@ fn World.study_order(self, all: [Standing], today: Int) -> List<Standing> {
   in_order
 }
 
+fn World.is_day_off(self, on: Int) -> Bool {
+  // Day 7 is a Thursday.
+  week: List<Weekday> = [:thursday, :friday, :saturday, :sunday, :monday, :tuesday, :wednesday]
+  @rest_days.has(week[on % 7]) or @trips.any(trip => 0 <= on - trip.from < trip.days)
+}
+
 fn World.forecast(self, today: Int, pace: Pace, done: Int) -> Forecast? {
   var lives = Id.all.map(id => @live(id, today))
   for on in today..=today + 365 {
-    in_order = @study_order(@in_use(on).map(id => lives[Int(id)].standing()), on)
-    planned = in_order.first_items(if on == today { max(pace - done, 0) } else { pace })
-    for edit life in lives {
-      if planned.any(each => each.question == life.id.name) { life.answer(self, life.right) }
+    if not @is_day_off(on) {
+      in_order = @study_order(@in_use(on).map(id => lives[Int(id)].standing()), on)
+      planned = in_order.first_items(if on == today { max(pace - done, 0) } else { pace })
+      for edit life in lives {
+        if planned.any(each => each.question == life.id.name) { life.answer(self, life.right) }
+      }
     }
 
     evening = @in_use(on).map(id => lives[Int(id)].standing())
@@ -353,10 +370,11 @@ fn World.plan(self, today: Int, pace: Pace) -> Plan {
   report = @report(today)
   var to_study = List<Standing>()
   for each in @study_order(report.standings, today) {
-    if done + to_study.size < pace { to_study.push(each) }
+    if not @is_day_off(today) and done + to_study.size < pace { to_study.push(each) }
   }
 
   Plan {
+    is_day_off: @is_day_off(today),
     more_due: report.review.count(each => not to_study.has(each)),
     to_study,
     done,
@@ -370,8 +388,15 @@ fn World.expect_every_plan(self, pace: Pace) {
   }
 }
 
+// Most worlds have days off, so the tests of plans try each one without them too.
+fn World.without_days_off(self) -> World { World { ..self, rest_days: [], trips: [] } }
+
 test "the plan matches the model on every day" (world: World, pace: Pace) {
   world.expect_every_plan(pace)
+}
+
+test "with no days off, the plan matches the model on every day" (world: World, pace: Pace) {
+  world.without_days_off().expect_every_plan(pace)
 }
 
 test "a diligent student's plan matches the model on every day" (
@@ -382,6 +407,14 @@ test "a diligent student's plan matches the model on every day" (
   drawn.with_practice(skipped).expect_every_plan(pace)
 }
 
+test "with no days off, a diligent student's plan matches the model on every day" (
+  drawn: World,
+  skipped: [Id?; 8],
+  pace: Pace,
+) {
+  drawn.without_days_off().with_practice(skipped).expect_every_plan(pace)
+}
+
 test "answering a plan's first question, right or wrong, leaves the rest of it" (
   world: World,
   today: Day,
@@ -389,7 +422,7 @@ test "answering a plan's first question, right or wrong, leaves the rest of it" 
   choices: [Choice; 5],
 ) {
   school = world.school(Id.all)
-  var student = world.student(Id.all)
+  var student = each(world, world.without_days_off()).student(Id.all)
   whole = readiness.plan(school, student, day(today), pace)
   for at, each in whole.to_study {
     student.answers.push(Answer {

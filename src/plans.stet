@@ -40,6 +40,8 @@ pub fn to_study(
   all: [Standing],
   per_day: PerDay,
   done_today: Size,
+  is_day_off: Bool,
 ) -> List<Standing> {
+  if is_day_off { return [] }
   order.first(course, all, max(per_day - done_today, 0))
 }

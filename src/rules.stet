@@ -318,7 +318,8 @@ pub proof fn plan_is_part_of_the_review_list(
 ) {
   claim if plan(course, student, today, per_day) returns planned
       and assess(course, student, today) returns report {
-    planned.to_study.size == min(max(per_day - planned.done, 0), report.review.size)
+    left = if planned.is_day_off { 0 } else { max(per_day - planned.done, 0) }
+    planned.to_study.size == min(left, report.review.size)
       and planned.to_study.size <= per_day
       and planned.to_study.size + planned.more_due == report.review.size
       and planned.to_study.all_distinct(each => each.question)
@@ -359,8 +360,8 @@ pub proof fn answering_the_first_leaves_the_rest(
 }
 
 // Rule 12. There's an evening for each day from `today` on, and `files[i]` is the student's file
-// before the plan of that day. `report` is of the last evening, which may be any up to the forecast
-// day, or up to the 365th after today if no day was found.
+// before the plan of that day, always with the same days off. `report` is of the last evening,
+// which may be any up to the forecast day, or up to the 365th after today if no day was found.
 pub proof fn following_the_plans_meets_the_forecast(
   course: Course,
   files: [Student],
@@ -376,6 +377,8 @@ pub proof fn following_the_plans_meets_the_forecast(
   require every i, evening in evenings {
     evening.on.day_number() == today.day_number() + i
       and evening.answers == files[i + 1].answers
+      and files[i].rest_days == files[0].rest_days
+      and files[i].away == files[0].away
       and plan(course, files[i], evening.on, per_day) returns _
       and plan(course, files[i], evening.on, per_day) returns planned
       and evening.carries_out(course, files[i].answers, planned.to_study)
@@ -391,9 +394,12 @@ pub proof fn following_the_plans_meets_the_forecast(
     report.topics.any(topic => topic.name == name and topic.is_current)
   }
 
-  prove every i, evening in evenings { evening.follows_plan(course, files[i].answers, per_day) }
+  off = files[0].days_off()
+  prove every i, evening in evenings {
+    evening.follows_plan(course, files[i].answers, per_day, off)
+  }
 
-  prove diary.follows_plans(course, files[0].answers, today, per_day, evenings)
+  prove diary.follows_plans(course, files[0].answers, today, per_day, off, evenings)
   prove evenings[evenings.size - 1].bears_out(course, first.forecast?.on == day)
   report_bears_out(
     course,
