@@ -515,3 +515,101 @@ test "questions fade and passes expire while a student is away" with scenarios {
     expect printed_on("2027-01-17") == faded and printed_on("2027-02-06") == expired
   })
 }
+
+fn plan_on(date: Str, per_day: Int) -> CommandResult {
+  run_command("course student --on {date} --plan {per_day}")
+}
+
+fn expect_day_off(ran: CommandResult, done: Int, more_due: Int) {
+  lines = plan_lines(ran)
+  expect lines[0] == "Plan: 0 to do, {done} done, {more_due} more due."
+  expect lines.last() == "Today is a day off."
+}
+
+test "a rest day has no questions, and says why" with scenarios {
+  expected = """
+    Booking is open on 2027-01-07.
+    - Mocks passed in a row: 1 (needs 1)
+
+    Topic   Required  Mastered  Levels 0-3  Status
+    signs   yes       1 of 1    0 0 1 0     current
+    towing  no        0 of 2    2 0 0 0     2 more to master
+
+    Plan: 0 to do, 0 done, 2 more due.
+    At 4 a day, all answered right, required topics are current on 2027-01-07.
+    Mock passes still missing on that day: 0
+
+    Today is a day off.
+
+    """
+  scenarios.run(main, autostart: false, () => {
+    write_holiday([`"rest_days": ["sunday", "thursday"]`])
+    expect plan_on("2027-01-07", 4) == CommandResult { stdout: expected }
+    expect planned_ids(plan_on("2027-01-08", 4)) == "t1 t2"
+  })
+}
+
+test "what falls due while a student is away waits for their return" with scenarios {
+  scenarios.run(main, autostart: false, () => {
+    write_holiday([away([period("2027-01-08", "2027-01-11")])])
+    before = plan_on("2027-01-07", 2)
+    expect planned_ids(before) == "t1 t2" and not before.stdout.contains("later date")
+    expect_day_off(plan_on("2027-01-08", 2), done: 0, more_due: 2)
+    expect_day_off(plan_on("2027-01-11", 2), done: 0, more_due: 3)
+
+    after = plan_lines(plan_on("2027-01-12", 2))
+    expect after[0] == "Plan: 2 to do, 0 done, 1 more due."
+    expect after.last_items(2)
+      == ["s1        signs   2      2 days overdue", "t1        towing  0      never answered"]
+  })
+}
+
+test "answers on a day off count, and it's still a day off with nothing due" with scenarios {
+  field = away([period("2027-01-07", "2027-01-07")])
+  answers = ["t1", "t2"].map(id => answer(id, "2027-01-07"))
+  scenarios.run(main, autostart: false, () => {
+    write_holiday([field], answers[..1])
+    ran = plan_on("2027-01-07", 4)
+    expect ran.stdout.contains("\ntowing  no        0 of 2    1 1 0 0 ")
+    expect_day_off(ran, done: 1, more_due: 1)
+
+    write_holiday([field], answers)
+    expect_day_off(plan_on("2027-01-07", 4), done: 2, more_due: 0)
+  })
+}
+
+test "days off may be repeated, overlap and come in any order" with scenarios {
+  periods = [
+    period("2027-01-11", "2027-01-12"),
+    period("2027-01-07", "2027-01-09"),
+    period("2027-01-08", "2027-01-08"),
+  ]
+  scenarios.run(main, autostart: false, () => {
+    write_holiday([`"rest_days": ["sunday", "sunday"]`, away(periods)])
+    for on in 7..=12 {
+      expect_day_off(plan_on("{day(on)}", 4), done: 0, more_due: if on < 10 { 2 } else { 3 })
+    }
+
+    expect planned_ids(plan_on("2027-01-13", 4)) == "s1 t1 t2"
+  })
+}
+
+test "empty lists of days off change nothing" with scenarios {
+  scenarios.run(main, autostart: false, () => {
+    write_holiday([`"rest_days": []`, away([])])
+    listed = plan_on("2027-01-07", 4)
+    expect planned_ids(listed) == "t1 t2"
+
+    write_holiday([])
+    expect plan_on("2027-01-07", 4) == listed
+  })
+}
+
+// By 2027-03-01, s1 is back on level 0, and takes two answers that are two days apart.
+test "the forecast waits for a student's return, and a pass can expire meanwhile" with scenarios {
+  scenarios.run(main, autostart: false, () => {
+    write_holiday([away([period("2027-01-07", "2027-02-28")])])
+    expect plan_lines(plan_on("2027-01-17", 4))[1..3]
+      == [current_on(4, "2027-03-03"), "Mock passes still missing on that day: 1"]
+  })
+}

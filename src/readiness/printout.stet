@@ -19,11 +19,12 @@ pub fn render_with_plan(
   plan: Plan,
   per_day: PerDay,
 ) -> Text {
+  if_empty = if plan.is_day_off { "Today is a day off." } else { "Nothing more to study today." }
   [
     verdict(course, report, today),
     topic_table(course, report.topics),
     plan_summary(plan, per_day),
-    due_table(plan.to_study, "To study", if_empty: "Nothing more to study today."),
+    due_table(plan.to_study, "To study", if_empty),
   ].join("\n")
 }
 
