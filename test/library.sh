@@ -11,7 +11,9 @@ stet add "$library" school/readiness
 
 cat > src/main.stet <<'END'
 import time { Date }
-import school/readiness { Answer, Course, Ladder, Mastery, Mock, Question, Requirements, Student }
+import school/readiness {
+  Answer, Course, Ladder, Mastery, Mock, Period, Question, Requirements, Student, Weekday,
+}
 
 fn main() {
   today = Date { year: 2027, month: 1, day: 7 }
@@ -42,8 +44,25 @@ fn main() {
     forecast = plan.forecast else panic("one right answer is enough")
     Console.print("{plan.to_study.size} {plan.done} {forecast.on} {forecast.passes_missing}")
   }
+
+  holiday = Period { from: Date { ..today, day: 8 }, to: Date { ..today, day: 11 } }
+  for rest in [Weekday.wednesday, Weekday.thursday] {
+    student = Student { ..beginner, rest_days: [rest], away: [holiday] }
+    plan = readiness.plan(course, student, today, 3)
+    forecast = plan.forecast else panic("the holiday is short")
+    Console.print("{plan.is_day_off} {plan.to_study.size} {forecast.on}")
+  }
 }
 END
 
 stet run src/main.stet > out
-printf 'false 1\n0 0 0\n1 0 2027-01-07 1\ntrue 0\n1 1 2\n0 1 2027-01-07 0\n' | diff - out
+diff - out <<'END'
+false 1
+0 0 0
+1 0 2027-01-07 1
+true 0
+1 1 2
+0 1 2027-01-07 0
+false 1 2027-01-07
+true 0 2027-01-12
+END

@@ -63,6 +63,25 @@ for per_day in 1 50 1000; do
   grep -q 'required topics are not current within 365 days.$' out
 done
 
+# 500,000 rest days and periods away. Only the last period is still to come, so nearly every day of
+# the forecast is looked for in all of them. 2026-04-26 is a Sunday.
+awk 'BEGIN {
+  print "{\"answers\": [], \"mocks\": [], \"rest_days\": ["
+  for (i = 1; i < 500000; i++) print "\"saturday\","
+  print "\"sunday\"], \"away\": ["
+  for (i = 1; i < 500000; i++)
+    printf "{\"from\": \"%04d-02-13\", \"to\": \"%04d-02-21\"},\n", i % 2026, i % 2026
+  print "{\"from\": \"2026-04-27\", \"to\": \"2026-04-28\"}]}"
+}' > traveller.json
+
+for day in 26 28; do
+  "$PROGRAM" endless.json traveller.json --on 2026-04-$day --plan 50 > out
+  test "$(tail -n 1 out)" = "Today is a day off."
+done
+
+"$PROGRAM" endless.json traveller.json --on 2026-04-29 --plan 50 > out
+grep -qx 'Plan: 50 to do, 0 done, 950 more due.' out
+
 # 500,000 passes, 5,000 on each of 100 days, with the newest first. The last 26 days count.
 optional=$(awk 'BEGIN { for (t = 1; t < 49; t++) printf "%s\"t%d\"", (t > 1 ? "," : ""), t }')
 sed "s/\"mock_run\"/\"optional_topics\": [$optional], \"mock_valid_days\": 31, &/" course.json > strict.json
