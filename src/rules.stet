@@ -4,6 +4,7 @@ part proofs/rules, proofs/plans
 
 import time { Date, DayNumber }
 import ./course { Course, Requirements }
+import ./days_off
 import ./diary { Evening }
 import ./ladder { Ladder, Recall }
 import ./mocks { Mock }
@@ -347,6 +348,7 @@ pub proof fn answering_the_first_leaves_the_rest(
   require plan(course, after, given.on, per_day) returns other and other == rest
   require whole.to_study.size > 0, given.question == whole.to_study[0].question
   require after.answers == student.answers + [given]
+  require after.rest_days == student.rest_days, after.away == student.away
 
   claim rest.to_study == whole.to_study[1..]
   claim rest.done == whole.done + 1 and rest.more_due == whole.more_due
@@ -428,5 +430,30 @@ pub proof fn forecast_counts_the_passes_left(
 
   if plan(course, student, today, per_day) returns planned and planned.forecast is some(found) {
     run_has_the_days_that_count(course.booking, sat, found.on)
+  }
+}
+
+// Rule 14. The plan also says rightly whether the day is off, so rule 10's lemma fills all others.
+pub proof fn day_off_has_no_questions(
+  course: Course,
+  student: Student,
+  today: Date,
+  per_day: PerDay,
+) {
+  spec is_off = student.rest_days.has(days_off.weekday_of(today))
+    or student.away.any(period => period.from <= today <= period.to)
+
+  claim if plan(course, student, today, per_day) returns planned { planned.is_day_off == is_off }
+  claim if is_off and plan(course, student, today, per_day) returns planned {
+    planned.to_study.is_empty()
+  }
+}
+
+// Rule 15. The two students may list any days off, or none.
+pub proof fn days_off_change_no_report(course: Course, one: Student, other: Student, today: Date) {
+  require one.answers == other.answers, one.mocks == other.mocks
+
+  claim if assess(course, one, today) returns ones and assess(course, other, today) returns others {
+    ones == others
   }
 }
