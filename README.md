@@ -48,7 +48,8 @@ When a question's answer changes, add to its `changes`. Editing `answer` instead
 choices again, and resets nothing.
 
 Each student has a file of dated answers and mock scores, as in [demo/student.json](demo/student.json).
-Dates may be in any order, but list one day's entries in the order that they happened.
+Dates may be in any order, but list one day's entries in the order that they happened. It may also list
+[days off](#days-off).
 
 **A mistyped date can hide a failure,** and can't be told from a true one. A failed mock dated after the
 report's day is left out, and shows only in the count of entries with a later date. One dated before
@@ -95,11 +96,28 @@ or wrong, planned or not. The plan is the first N minus done, so asking again do
 
 **The forecast** is the first day at whose end every required topic would be current, if the student
 answered every day's plan right and nothing else. It looks up to 365 days ahead, and says so if it finds
-no day. It allows for fading and for the course's coming changes and retirements, and leaves out the
-student's entries with a later date. The passes missing are how far the run would fall short on that day
-if no more mocks were sat, and some may have expired by then.
+no day. It allows for fading, the student's days off and the course's coming changes and retirements, and
+leaves out answers and mocks with a later date. The passes missing are how far the run would fall short on
+that day if no more mocks were sat, and some may have expired by then.
 
-**Mistakes and days off usually delay it, and a forecast never opens booking.** Go by the verdict on the day.
+**Mistakes and skipped plans usually delay it, and a forecast never opens booking.** Go by the verdict on
+the day.
+
+## Days off
+A student's file may have two more fields:
+
+    "rest_days": ["saturday", "sunday"],
+    "away": [{"from": "2027-02-13", "to": "2027-02-21"}]
+
+A day is a *day off* if its weekday is in `rest_days`, or it's within a period of `away`, counting both ends.
+Either list may be left out, empty or in any order. Weekdays may be repeated, and periods may overlap. The
+file is invalid if either field is null, a weekday isn't written in full in lower-case English, or a period
+lacks a date or ends before it begins.
+
+On a day off, the plan has no questions, the whole review list is "more due", and the printout of `--plan`
+ends with "Today is a day off." The forecast supposes that nothing is answered on such days.
+
+Questions still fall due and fade, and passes still expire. Answers and mocks from a day off count as usual.
 
 ## The library
 It reads no file and no clock. In another project, run `stet add DIR school/readiness`, where DIR is
@@ -118,8 +136,9 @@ pub fn may_book(course_json: Str, student_json: Str, today: Date) -> Bool {
 `topics`, `mock_run`, `passes_too_old`, `passes_same_day`, `review`, and each question's level in
 `standings`.
 
-`readiness.plan(course, student, today, per_day)` returns `to_study`, `done`, `more_due` and a `forecast`,
-which has `on` and `passes_missing`, or is none if no day was found.
+`readiness.plan(course, student, today, per_day)` returns `is_day_off`, `to_study`, `done`, `more_due` and a
+`forecast`, which has `on` and `passes_missing`, or is none if no day was found. To give days off as values,
+write `Student { answers, mocks, rest_days: [:sunday], away: [Period { from, to }] }`.
 
 ## What's proved
 These hold of every report that `readiness.assess` returns, for any course, student and day. They're
@@ -149,19 +168,23 @@ stated in [src/rules.stet](src/rules.stet), and on `assess` and the functions th
 - **The review list** has each due question once and nothing else: lowest level first, then most
   overdue, then in the course's order.
 - **Order.** Answers and mocks are taken by date, and one day's in the order listed.
+- **Listing days off** changes nothing in a report, so no level, review list or verdict.
 
 These hold of every plan that `readiness.plan` returns:
 
-- **The plan** is the first N minus done questions of the review list, taken in the plan's order, or as many
-  as there are. So it never has more than N, a question twice, or one that isn't due. "Done" and "more
-  due" count just what's said above.
+- **On a day off** it has no questions. It says that the day is off exactly when the weekday is a rest day,
+  or the date is within a period away.
+- **On any other day** it's the first N minus done questions of the review list, taken in the plan's order,
+  or as many as there are. So it never has more than N, a question twice, or one that isn't due.
+- **"Done" and "more due"** count just what's said above, on any day.
 - **Its order** is as above. For step 3, what's proved is that questions go by the fraction of their topic
   that's never answered from them on. That this equals picking them one at a time is only tested.
 - **Answering its first question** that day, right or wrong, leaves exactly the rest of it. The proof adds
   the answer at the end of the student's list.
 - **The forecast.** A student who drops any entries with a later date, and then answers just each day's
-  plan, right and in any order, first has every required topic current on the forecast day. If there's
-  no forecast, they don't within 365 days. [src/diary.stet](src/diary.stet) defines following the plans.
+  plan, right and in any order, first has every required topic current on the forecast day, so long as
+  they keep the same days off. If there's no forecast, they don't within 365 days.
+  [src/diary.stet](src/diary.stet) defines following the plans.
 - **The passes missing** are how far the mocks sat by the report's day fall short of the run on the
   forecast day.
 
@@ -175,12 +198,13 @@ further: no call of the library panics, even on damaged JSON. None says how much
 takes.
 
 **Checked at run time,** as the files are read: the limits on each value, such as an interval of at
-least a day, a score within its total, names with no space around them, and changes in date order.
-Code that builds such a value itself panics if it's outside those limits.
+least a day, a score within its total, names with no space around them, changes in date order, and a
+period that doesn't end before it begins. Code that builds such a value itself panics if it's outside
+those limits.
 
 **Only tested:** what's read from the files, which ways of typing a choice or a topic count as the
 same, which question or topic a refusal names, finding today's date, the order of the topics, the
 printout and the exit codes. The tests also compare whole reports, plans and forecasts with a day-by-day
-model, on generated ladders, mastery rules and booking requirements, run the built command on 500,000
-answers and on 500,000 mocks, and call the library from another project. With 1,000 questions and 20,000
-answers, they allow a forecast that finds no day one second of processor time.
+model, on generated ladders, mastery rules, booking requirements and days off, run the built command on
+500,000 each of answers, mocks and periods away, and call the library from another project. With 1,000
+questions and 20,000 answers, they allow a forecast that finds no day one second of processor time.
