@@ -433,7 +433,7 @@ pub proof fn forecast_counts_the_passes_left(
   }
 }
 
-// Rule 14. The plan also says rightly whether the day is off, so rule 10's lemma fills all others.
+// Rule 14. No other day is taken for a day off, so none loses its plan.
 pub proof fn day_off_has_no_questions(
   course: Course,
   student: Student,

@@ -46,6 +46,7 @@ proof fn due_since_morning(rungs: Ladder, question: Question, answers: [Answer],
 
   if answers.first_where(given => given.question == question.id and given.on == today)
       is some(latest) {
+    // An answer from today would be one of its attempts, and would have left it resting.
     prove question.marked(answers, today).has(question.mark(latest))
     ladder.answered_today_is_not_due(rungs, question.marked(answers, today), today.day_number())
   }
