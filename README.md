@@ -154,13 +154,13 @@ stated in [src/rules.stet](src/rules.stet), and on `assess` and the functions th
 - **Changed answers.** After a change, a question is due on level 0 until it's answered again. Its
   level and due day are always what they'd be without the answers from before the change.
 - **One level each.** Each question in use sits on exactly one level, which only its own answers decide.
-- **Retired questions.** Deleting them, and the answers to them, changes nothing in the report.
+- **Retired questions.** The report is what it would be without them and the answers to them.
 - **Booking** is open exactly when the report shows every required topic as current, and the run is
   as long as the course requires.
-- **The run** is the number of different days, up to the report's, that ended with a pass, aren't too
-  old, and have had no failure since. Entering a pass again, directly after itself, doesn't change it.
-- **Uncounted passes.** Of the passes since the latest failure, all those past their last valid day are
-  reported as too old. They, the extra passes on the same day and the run add up to all of them.
+- **The run** counts one pass a day since the latest failure. It leaves out passes that are too old, and
+  any mock dated after the report's day. Entering a pass again, directly after itself, doesn't change it.
+- **Uncounted passes.** Each pass since the latest failure is reported once: as too old if it has expired,
+  and otherwise as part of the run or as an extra pass on the same day.
 - **Topics.** Each one that's required or has a question in use is listed once. Its counts, and whether
   it's current, follow from its questions' levels.
 - **Listed topics.** In a course that lists its optional topics, each question's topic is in exactly one
@@ -168,43 +168,47 @@ stated in [src/rules.stet](src/rules.stet), and on `assess` and the functions th
 - **The review list** has each due question once and nothing else: lowest level first, then most
   overdue, then in the course's order.
 - **Order.** Answers and mocks are taken by date, and one day's in the order listed.
-- **Listing days off** changes nothing in a report, so no level, review list or verdict.
+- **Listing days off** changes nothing in a report: not a level, the review list or whether booking is open.
 
 These hold of every plan that `readiness.plan` returns:
 
 - **On a day off** it has no questions. It says that the day is off exactly when the weekday is a rest day,
   or the date is within a period away.
-- **On any other day** it's the first N minus done questions of the review list, taken in the plan's order,
-  or as many as there are. So it never has more than N, a question twice, or one that isn't due.
-- **"Done" and "more due"** count just what's said above, on any day.
-- **Its order** is as above. For step 3, what's proved is that questions go by the fraction of their topic
-  that's never answered from them on. That this equals picking them one at a time is only tested.
-- **Answering its first question** that day, right or wrong, leaves exactly the rest of it. The proof adds
-  the answer at the end of the student's list.
-- **The forecast.** A student who drops any entries with a later date, and then answers just each day's
-  plan, right and in any order, first has every required topic current on the forecast day, so long as
-  they keep the same days off. If there's no forecast, they don't within 365 days.
-  [src/diary.stet](src/diary.stet) defines following the plans.
-- **The passes missing** are how far the mocks sat by the report's day fall short of the run on the
-  forecast day.
+- **On any other day** it takes due questions in the plan's order, until they and those done make N, or
+  none are left. So it never has more than N, a question twice, or one that isn't due.
+- **"Done" and "more due"** mean what [The daily plan](#the-daily-plan) says, even on a day off.
+- **Its order** follows that section's four steps. Step 3 is proved as one sort of the never-answered
+  questions. That this gives the same order as picking them one at a time is only tested.
+- **Answering its first question** that day, right or wrong, leaves exactly the rest of it. That's proved
+  for an answer added at the end of the student's list.
+- **The forecast.** A student who answers each day's plan right, in any order, and nothing else, first has
+  every required topic current on the forecast day. If there's no forecast, that doesn't happen within 365
+  days. This supposes that the course, N and the days off stay the same, and leaves out answers already
+  dated after the report's day. [src/diary.stet](src/diary.stet) defines following the plans.
+- **The passes missing** are how far the run would fall short on the forecast day, if no mock were sat after
+  the report's day.
 
 `assess` and `plan` refuse a student only for an answer to a question that the course lacks. `Course.new`
-refuses just a repeated id, a topic that two questions write in different ways, a mastery level above
-the top and, if optional topics are listed, a topic in both lists or a question's topic in neither.
-Otherwise it keeps what it's given.
+refuses just a repeated id, two questions whose topics match but aren't identical (such as "signs" and
+"Signs"), a mastery level above the top and, if optional topics are listed, a topic in both lists or a
+question's topic in neither. Otherwise it keeps what it's given.
 
-The proofs start at a `Course` and a `Student`, and stop at the `Report` or the `Plan`. Only one goes
-further: no call of the library panics, even on damaged JSON. None says how much time or memory a call
-takes.
+**Which spellings match is only tested.** So the proofs say what a right or a wrong choice does, but not
+that "a" is right and "B" is wrong when the answer is "A". Nor do they say which spellings of a topic are
+caught. [REVIEWS.md](REVIEWS.md) has some that are missed.
+
+It's proved that no call of the library panics, even on damaged JSON. The other proofs start at a `Course`
+and a `Student`, and stop at the `Report` or the `Plan`. None says how much time or memory a call takes.
 
 **Checked at run time,** as the files are read: the limits on each value, such as an interval of at
 least a day, a score within its total, names with no space around them, changes in date order, and a
 period that doesn't end before it begins. Code that builds such a value itself panics if it's outside
 those limits.
 
-**Only tested:** what's read from the files, which ways of typing a choice or a topic count as the
-same, which question or topic a refusal names, finding today's date, the order of the topics, the
-printout and the exit codes. The tests also compare whole reports, plans and forecasts with a day-by-day
-model, on generated ladders, mastery rules, booking requirements and days off, run the built command on
-500,000 each of answers, mocks and periods away, and call the library from another project. With 1,000
-questions and 20,000 answers, they allow a forecast that finds no day one second of processor time.
+**Also only tested:** what's read from the files, which question or topic a refusal names, finding today's
+date, the order of the topics, the printout and the exit codes.
+
+The tests compare whole reports, plans and forecasts with a day-by-day model, on generated ladders, mastery
+rules, booking requirements and days off. They run the built command on 500,000 each of answers, mocks and
+periods away, and call the library from another project. With 1,000 questions and 20,000 answers, a forecast
+that finds no day has to finish in one second of processor time.
