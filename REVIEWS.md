@@ -57,3 +57,54 @@ These follow the written rules or look deliberate, but could hurt a student.
 The risks that README.md and NOTES.md already accept are as they say. Booking opens with a failed mock dated
 2026 or 2072 by mistake, with a review six days overdue, and for a new student if the course requires nothing.
 Without the two optional fields, it also opens with passes from 2017, or an unanswered question in "sings".
+
+## 2027-01-08, at 1a3af0e
+A second look at the same code, so the two bugs above are still there. It found two more small ones in
+which texts read the same, and none elsewhere.
+
+### What was tried
+- 15,723 pairs of a character and its other case or encoding, as answer and choice. Only ß, the dotless ı,
+  ŉ, ẚ, and ligatures such as ﬁ and the Armenian և, were marked wrong. Then whole words in several scripts.
+- The tables' padding, with wide, right-to-left, combining and control characters. The columns line up. A
+  right-to-left mark in a topic prints as "�" under the verdict, though not in the table.
+- Odd and repeated options, numbers and dates in other JSON forms, a byte-order mark, UTF-16 and Latin-1.
+- From another project: saving a student and a course's parts as JSON and reading them back, which lost
+  nothing, and giving a mock a total of 0, which panics as README.md says.
+- Six courses of 100 or 700 questions, at 19 or 55 sizes of plan each. Neither a smaller plan nor resting on
+  Sundays ever brought the forecast forward.
+- Forecasts that find no day, on 1,000 questions: under a second with 365 levels, 300 changes to each
+  question, ids and answers of 200 letters, 500,000 answers to one question, or mocks on 500,000 days.
+
+Each case below edits the two files in the first review, and uses `--on 2027-01-07`.
+
+### Bugs
+NOTES.md says that texts read the same if they differ only in case or invisible characters. A course that
+lists `optional_topics` is safe from the cases about topics, but not from those about choices.
+
+1. **A Greek word doesn't read the same in capitals,** which Greek writes without the accent.
+   - Rename "signs" to "Σήματα" in both places, and add `{"id": "y", "topic": "ΣΗΜΑΤΑ", "answer": "A"}`. The
+     course should be refused, as it is for "σήματα". The program prints "Booking is open", with y never
+     answered.
+   - Make the answer "Όχι" (no) and the choice "ΟΧΙ". It should be right, as "ΝΑΙ" is for "Ναι" (yes). It's
+     marked wrong, and booking is closed.
+2. **An invisible control character counts as a difference,** such as the NUL that pads an exported field.
+   U+001F and U+007F do the same.
+   - Add `{"id": "y", "topic": "signs\u0000", "answer": "A"}`. The course should be refused, as it is for
+     `"signs\u200b"`. Booking opens, with y never answered.
+   - Add the choice `"A\u0000"` on 2027-01-06. That's an early right answer, so booking should stay open, as
+     it does for `"A\u200b"`. The program drops the question to level 0, and closes booking.
+
+### For the owner to decide
+These follow the written rules, but could hurt a student. The first three open booking with no warning.
+- **Should a pass count on a day that also has a failure?** Add 30 of 50 on 2027-01-05 and a pass on
+  2027-01-06, and booking is closed. It opens if the same mocks are listed newest first, or if the pass of
+  2027-01-05 is entered again at the end. README.md asks for a day's entries in order, but doesn't say that
+  a slip can cost the fee.
+- **Should the report count the retired questions?** Add an unanswered question in "signs" that's to retire
+  on 2027-06-01, and booking is closed. Mistype that as 2026-06-01, and it opens, with "1 of 1" mastered.
+- **Should an answer record what was right when it was given?** Make the student's only choice a wrong "B",
+  and then edit the course's `answer` to "B" instead of adding a change. Booking opens, though they've never
+  given an answer that was right at the time. README.md warns against the edit, but nothing detects it.
+- **How is a skipped question entered?** One choice of "" refuses the whole file, and leaving the entry out
+  keeps the question's level. README.md doesn't say to enter it as a wrong choice.
+- **Is a full-width "Ａ" right for "A", or "５０" for "50"?** Japanese keyboards type these. Both are marked wrong.
