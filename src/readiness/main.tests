@@ -164,17 +164,54 @@ test "two passes on one day are a run of one" with scenarios {
   })
 }
 
-test "a day with a failure counts only if a pass is listed after it" with scenarios {
+test "neither the order of the mocks nor entering one again opens booking" with scenarios {
+  sat = [pass("2027-01-04"), pass("2027-01-05"), failure("2027-01-05"), pass("2027-01-06")]
+  closed: List<Text> = ["Booking is closed on 2027-01-07.", "- Mocks passed in a row: 1 (needs 2)"]
+  var mocks = List<Text>()
+  for mock in sat { mocks.insert(each(0..=mocks.size), mock) }  // This makes all 24 orders.
+  scenarios.run(main, autostart: false, () => {
+    expect verdict(run_with(small_course(), mocks)) == closed
+    expect run_command("course student --on 2027-01-07 --plan 1").stdout
+      .contains("\nMock passes still missing on that day: 1\n")
+    for again in sat {
+      expect verdict(run_with(small_course(), mocks + [again]))[..2] == closed
+    }
+
+    expect verdict(run_with(small_course(), mocks + [pass("2027-01-07")]))
+      == ["Booking is open on 2027-01-07.", "- Mocks passed in a row: 2 (needs 2)"]
+  })
+}
+
+test "a pass on a failure's day is neither in the run nor an extra pass" with scenarios {
   (first, last) = (pass("2027-01-04"), pass("2027-01-06"))
   (passed, failed) = (pass("2027-01-05"), failure("2027-01-05"))
+  mocks = [first, failed, passed, passed, last, last]
   scenarios.run(main, autostart: false, () => {
-    expect verdict(run_with(small_course(), [first, failed, passed, passed, last])) == [
-      "Booking is open on 2027-01-07.",
-      "- Mocks passed in a row: 2 (needs 2)",
+    expect verdict(run_with(small_course(), mocks)) == [
+      "Booking is closed on 2027-01-07.",
+      "- Mocks passed in a row: 1 (needs 2)",
       "- Extra passes on the same day, not counted: 1",
+    ]
+    expect verdict(run_with(small_course(), mocks, "2027-01-05")) == [
+      "Booking is closed on 2027-01-05.",
+      "- Mocks passed in a row: 0 (needs 2)",
+      "Answers and mocks with a later date, not counted: 2",
     ]
     expect verdict(run_with(small_course(), [first, passed, passed, failed, last]))
       == ["Booking is closed on 2027-01-07.", "- Mocks passed in a row: 1 (needs 2)"]
+  })
+}
+
+test "a pass on a failure's day isn't counted as too old" with scenarios {
+  passes = ["2026-11-02", "2026-11-03", "2027-01-05", "2027-01-06"].map(on => pass(on))
+  mocks = [failure("2026-11-02")] + passes + [failure("2027-01-08")]
+  scenarios.run(main, autostart: false, () => {
+    expect verdict(run_with(small_course([`"mock_valid_days": 30`]), mocks)) == [
+      "Booking is open on 2027-01-07.",
+      "- Mocks passed in a row: 2 (needs 2)",
+      "- Passes too old to count: 1",
+      "Answers and mocks with a later date, not counted: 1",
+    ]
   })
 }
 
