@@ -1,5 +1,6 @@
 // Compares `assess` and `plan` with a model that lives through each day in turn, and shares none of
 // their code.
+import random
 import ./course { Course, Requirements }
 import ./days_off { Period, Weekday }
 import ./helpers { day }
@@ -125,20 +126,14 @@ data Tally { run: Size = 0, too_old: Size = 0, same_day: Size = 0 }
 fn World.tally(self, today: Int) -> Tally {
   var tally = Tally {}
   for on in 1..=today {
-    var is_day_counted = false
-    for sitting in @sittings {
-      if sitting.on != on { continue }
-      if sitting.score * 100 / 3 < @pass_percent {
-        tally = Tally {}
-        is_day_counted = false
-      } else if @valid_days is some(days) and today > on + days {
-        tally.too_old += 1
-      } else if is_day_counted {
-        tally.same_day += 1
-      } else {
-        tally.run += 1
-        is_day_counted = true
-      }
+    sat = @sittings.filter(sitting => sitting.on == on)
+    if sat.any(sitting => sitting.score * 100 / 3 < @pass_percent) {
+      tally = Tally {}
+    } else if @valid_days is some(days) and today > on + days {
+      tally.too_old += sat.size
+    } else if not sat.is_empty() {
+      tally.run += 1
+      tally.same_day += sat.size - 1
     }
   }
 
@@ -287,6 +282,25 @@ test "the report is the same as if the retired questions had never existed" (
   today: Day,
 ) {
   expect world.assess(Id.all, today) == world.assess(world.in_use(today), today)
+}
+
+test "shuffling the mocks, and entering some again, changes neither the run nor the verdict" (
+  world: World,
+  repeats: List<u8>,
+  seed: u8,
+) {
+  var relisted = world
+  for at in repeats {
+    if world.sittings.is_empty() { break }
+    relisted.sittings.push(world.sittings[Int(at) % world.sittings.size])
+  }
+
+  var rng = random.new(seed)
+  rng.shuffle(edit relisted.sittings)
+  for today in 1..=16 {
+    (was, now) = (world.assess(Id.all, today), relisted.assess(Id.all, today))
+    expect now.mock_run == was.mock_run and now.may_book == was.may_book
+  }
 }
 
 type Pace = Int where 1 <= it <= 6

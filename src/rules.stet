@@ -271,26 +271,24 @@ pub proof fn booking_takes_passes_on_different_days(course: Course, student: Stu
   run_has_the_days_that_count(course.booking, student.mocks, today)
 }
 
-// Rule 7. `doubled` has the pass at this index twice in a row.
-pub proof fn doubled_pass_never_lengthens_the_run(
+// Rule 7. The two students have the same mocks, in any order and any number of times each.
+pub proof fn listing_of_mocks_changes_no_verdict(
   course: Course,
-  student: Student,
-  doubled: Student,
-  at: Int,
+  one: Student,
+  other: Student,
   today: Date,
 ) {
-  require 0 <= at < student.mocks.size, student.mocks[at].passes(course.booking.mock_pass_percent)
-  require doubled.mocks == student.mocks[..at + 1] + student.mocks[at..]
+  require one.answers == other.answers
+  require one.mocks.all(mock => other.mocks.has(mock)), other.mocks.all(mock => one.mocks.has(mock))
 
-  claim if assess(course, student, today) returns once
-      and assess(course, doubled, today) returns twice {
-    twice.mock_run == once.mock_run
+  claim if assess(course, one, today) returns ones and assess(course, other, today) returns others {
+    ones.mock_run == others.mock_run and ones.may_book == others.may_book
   }
 
   // Each report's run is its number of days, and both lists have the same days.
-  booking_takes_passes_on_different_days(course, student, today)
-  booking_takes_passes_on_different_days(course, doubled, today)
-  doubling_adds_no_day(course.booking, student.mocks, at, today)
+  booking_takes_passes_on_different_days(course, one, today)
+  booking_takes_passes_on_different_days(course, other, today)
+  same_mocks_same_days(course.booking, one.mocks, other.mocks, today)
 }
 
 // The list of optional topics only decides whether a course is accepted.

@@ -276,17 +276,15 @@ proof fn run_has_the_days_that_count(booking: Requirements, listed: [Mock], toda
   }
 }
 
-proof fn doubling_adds_no_day(booking: Requirements, listed: [Mock], at: Int, today: Date) {
-  require 0 <= at < listed.size
-
-  spec doubled = listed[..at + 1] + listed[at..]
-  claim days_in_run(booking, doubled, today).size == days_in_run(booking, listed, today).size
+proof fn same_mocks_same_days(booking: Requirements, one: [Mock], other: [Mock], today: Date) {
+  require one.all(mock => other.has(mock)), other.all(mock => one.has(mock))
+  claim days_in_run(booking, one, today).size == days_in_run(booking, other, today).size
 
   prove every day: Date {
-    is_in_run(day, booking, doubled, today) == is_in_run(day, booking, listed, today)
+    is_in_run(day, booking, one, today) == is_in_run(day, booking, other, today)
   }
 
-  same_days_same_size(days_in_run(booking, doubled, today), days_in_run(booking, listed, today))
+  same_days_same_size(days_in_run(booking, one, today), days_in_run(booking, other, today))
 }
 
 proof fn same_days_same_size(one: [Date], other: [Date]) {
