@@ -11,7 +11,8 @@ None.
 4. Retired questions count for nothing.
 5. A neglected question fades, and stays on the review list until it is answered.
 6. Once a question's answer has changed, nothing that the student answered before then counts.
-7. Entering a passed mock again, directly after itself, never lengthens the run.
+7. Listing the mocks in another order, or entering one again anywhere, never changes the run or whether
+   booking is open.
 8. The run, the passes too old to count and the extra passes on the same day add up to the passes
    since the latest failure.
 9. In a course that lists its optional topics, no question has a topic that the instructor didn't list.
@@ -31,8 +32,8 @@ None.
   or higher, after fading, even while reviews are overdue.
 - A required topic with no questions in use keeps booking closed.
 - A mock is only a score. It moves no question and is never marked again.
-- Every failure ends the run, however old, and even on a day that has a pass. A pass listed after that
-  day's last failure starts a new run.
+- Every failure ends the run, however old. A pass is since a failure only if it's dated on a later day,
+  in the forecast's missing passes too.
 - A pass that's too old is counted only as that, even if it shares its day with another.
 - `booking.optional_topics` changes nothing in a report. A name may be repeated in it, and is in both
   lists only if it's written exactly as in `booking.topics`.

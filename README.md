@@ -48,7 +48,7 @@ When a question's answer changes, add to its `changes`. Editing `answer` instead
 choices again, and resets nothing.
 
 Each student has a file of dated answers and mock scores, as in [demo/student.json](demo/student.json).
-Dates may be in any order, but list one day's entries in the order that they happened. It may also list
+Entries may be in any order, but list one day's answers in the order that they were given. It may also list
 [days off](#days-off).
 
 **A mistyped date can hide a failure,** and can't be told from a true one. A failed mock dated after the
@@ -56,7 +56,8 @@ report's day is left out, and shows only in the count of entries with a later da
 the passes doesn't end their run, and doesn't show at all.
 
 ## The run of mocks
-Every failure ends the run. Of the passes since, one a day counts, unless it's too old. The others are
+Every failure ends the run. Mocks have no time of day, so a pass on a failure's day is like any before it,
+however it's listed. Of the passes on later days, one a day counts, unless it's too old. The others are
 printed under "Mocks passed in a row", each line only if its number is above 0:
 
     - Passes too old to count: 3
@@ -157,8 +158,8 @@ stated in [src/rules.stet](src/rules.stet), and on `assess` and the functions th
 - **Retired questions.** The report is what it would be without them and the answers to them.
 - **Booking** is open exactly when the report shows every required topic as current, and the run is
   as long as the course requires.
-- **The run** counts one pass a day since the latest failure. It leaves out passes that are too old, and
-  any mock dated after the report's day. Entering a pass again, directly after itself, doesn't change it.
+- **The run** counts one pass for each day that has one, after the day of the latest failure. It leaves out
+  passes that are too old, and any mock dated after the report's day.
 - **Uncounted passes.** Each pass since the latest failure is reported once: as too old if it has expired,
   and otherwise as part of the run or as an extra pass on the same day.
 - **Topics.** Each one that's required or has a question in use is listed once. Its counts, and whether
@@ -167,7 +168,8 @@ stated in [src/rules.stet](src/rules.stet), and on `assess` and the functions th
   of the two lists. The list changes nothing in a report.
 - **The review list** has each due question once and nothing else: lowest level first, then most
   overdue, then in the course's order.
-- **Order.** Answers and mocks are taken by date, and one day's in the order listed.
+- **Order.** Answers are taken by date, and one day's in the order listed. Listing the mocks in another
+  order, or entering one again anywhere, never changes the run or whether booking is open.
 - **Listing days off** changes nothing in a report: not a level, the review list or whether booking is open.
 
 These hold of every plan that `readiness.plan` returns:

@@ -47,7 +47,7 @@ pub type Reason = standings.Reason
 // How many questions a plan hands out in a day.
 pub type PerDay = plans.PerDay
 
-// The dates may be in any order, but entries of the same day go in the order that they happened.
+// The dates may be in any order, but answers of the same day go in the order that they were given.
 pub data Student is Json {
   answers: List<Answer>,
   mocks: List<Mock>,

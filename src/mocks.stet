@@ -28,36 +28,17 @@ pub fn Mock.is_too_old(self, valid_days: Days?, today: Date) -> Bool {
   today.day_number() - @on.day_number() > limit
 }
 
-// The mocks that have been sat, oldest first. Those of the same day keep the order that they came
-// in.
-fn sat_by(mocks: [Mock], today: Date) -> List<Mock> {
-  claim is_permutation(result, mocks.filter(mock => mock.on <= today))
-  claim every j in 0..result.size {
-    every i in 0..j { result[i].on <= result[j].on }
-  }
-
-  claim keeps_ties(result, mocks.filter(mock => mock.on <= today), (a, b) => a.on < b.on)
-
-  mocks.filter(mock => mock.on <= today).sorted_by(mock => mock.on)
-}
-
+// Mocks have no time of day, so a pass is since a failure only if it's dated on a later day.
 pub fn passes_since_failure(mocks: [Mock], pass_percent: Percent, today: Date) -> List<Mock> {
-  spec sat = sat_by(mocks, today)
-  claim result.size <= sat.size and result == sat[sat.size - result.size..]
   claim every pass in result { pass.passes(pass_percent) }
-  claim result.size == sat.size or not sat[sat.size - result.size - 1].passes(pass_percent)
+  claim result == mocks.filter(pass => {
+    pass.on <= today
+      and not mocks.any(mock => pass.on <= mock.on <= today and not mock.passes(pass_percent))
+  })
 
-  // Passes from before the day of a failure never make up for it.
-  claim every failure in mocks {
-    if failure.on <= today and not failure.passes(pass_percent) {
-      every pass in result { failure.on <= pass.on }
-    }
-  }
-
-  in_order = sat_by(mocks, today)
-  last_failure =
-    in_order.find_last_where(mock => not mock.passes(pass_percent)) else return in_order
-  in_order[last_failure + 1..]
+  failures = mocks.filter(mock => mock.on <= today and not mock.passes(pass_percent))
+  latest = failures.max_by(mock => mock.on) else return mocks.filter(mock => mock.on <= today)
+  mocks.filter(mock => latest.on < mock.on <= today)
 }
 
 pub fn current_run(mocks: [Mock], pass_percent: Percent, valid_days: Days?, today: Date) -> Run {
@@ -75,21 +56,4 @@ pub fn current_run(mocks: [Mock], pass_percent: Percent, valid_days: Days?, toda
   recent = passes.filter(pass => not pass.is_too_old(valid_days, today))
   days = Set.of(recent.map(pass => pass.on)).keys()
   Run { too_old: passes.size - recent.size, same_day: recent.size - days.size, days }
-}
-
-// A day has a pass since the latest failure if it ended with a pass, and none has been failed
-// since.
-pub proof fn day_is_since_failure(mocks: [Mock], pass_percent: Percent, day: Date, today: Date) {
-  claim passes_since_failure(mocks, pass_percent, today).any(pass => pass.on == day)
-    == (day <= today
-      and mocks.last_where(mock => mock.on == day) is some(last)
-      and last.passes(pass_percent)
-      and not mocks.any(mock => day < mock.on <= today and not mock.passes(pass_percent)))
-
-  sorting_keeps_the_last_of_a_day(sat_by(mocks, today), mocks.filter(mock => mock.on <= today), day)
-}
-
-proof fn sorting_keeps_the_last_of_a_day(sat: [Mock], listed: [Mock], day: Date) {
-  require keeps_ties(sat, listed, (a, b) => a.on < b.on)
-  claim sat.last_where(mock => mock.on == day) == listed.last_where(mock => mock.on == day)
 }

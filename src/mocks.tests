@@ -16,10 +16,10 @@ test "a failure ends the run" {
   expect run_of([sat(1, 50), sat(2, 0), sat(3, 43)]) == 1
 }
 
-test "mocks are taken by date, and ties in the order given" {
+test "mocks are taken by date, and a failure outweighs a pass on its day" {
   expect run_of([sat(3, 0), sat(1, 50), sat(2, 50)]) == 0
   expect run_of([sat(1, 50), sat(1, 0)]) == 0
-  expect run_of([sat(1, 0), sat(1, 50)]) == 1
+  expect run_of([sat(1, 0), sat(1, 50)]) == 0
 }
 
 test "a mock from the future neither adds to the run nor ends it" {
@@ -32,12 +32,12 @@ test "a day counts once, whatever its scores and wherever they're listed" {
     86,
     none,
     day(10),
-  ) == Run { days: [day(1), day(2)], too_old: 0, same_day: 3 }
+  ) == Run { days: [day(2), day(1)], too_old: 0, same_day: 3 }
 }
 
 test "extra passes from before a failure or from the future aren't reported" {
-  mocks = [sat(1, 50), sat(1, 50), sat(1, 0), sat(1, 50), sat(11, 50), sat(11, 50)]
-  expect current_run(mocks, 86, none, day(10)) == Run { days: [day(1)], too_old: 0, same_day: 0 }
+  mocks = [sat(1, 50), sat(1, 50), sat(1, 0), sat(1, 50), sat(2, 50), sat(11, 50), sat(11, 50)]
+  expect current_run(mocks, 86, none, day(10)) == Run { days: [day(2)], too_old: 0, same_day: 0 }
 }
 
 test "a pass counts on its own day, and for that many days after" {

@@ -241,13 +241,12 @@ spec fn answers_since(answers: [Answer], question: Question, day: Date) -> [Answ
   answers.filter(given => given.question == question.id and given.on >= day)
 }
 
-// Whether a day counts toward the run, going by the mocks as they're listed.
+// A day counts toward the run if a mock was passed on it, and none was failed on it or since.
 spec fn is_in_run(day: Date, booking: Requirements, listed: [Mock], today: Date) -> Bool {
-  last = listed.last_where(mock => mock.on == day) else return false
   day <= today
-    and last.passes(booking.mock_pass_percent)
+    and listed.any(mock => mock.on == day and mock.passes(booking.mock_pass_percent))
     and not listed.any(
-      mock => day < mock.on <= today and not mock.passes(booking.mock_pass_percent)
+      mock => day <= mock.on <= today and not mock.passes(booking.mock_pass_percent)
     )
     and not (booking.mock_valid_days is some(days) and today.day_number() > day.day_number() + days)
 }
