@@ -650,3 +650,73 @@ test "the forecast waits for a student's return, and a pass can expire meanwhile
       == [current_on(4, "2027-03-03"), "Mock passes still missing on that day: 1"]
   })
 }
+
+// From here on, a text is written as it would be between a JSON string's quotes.
+
+// Runs the command on a course that requires one topic, and whose question "y" has the other.
+fn run_with_topics(required: Str, other: Str, retirement: Str = "") -> CommandResult {
+  second = `{"id": "y", "topic": "` + other + `", "answer": "A"` + retirement + `}`
+  course = small_course([], ["SECOND"]).replace("signs", required).replace("SECOND", second)
+  run_with(course, run_of_two())
+}
+
+fn expect_retyped(required: Str, other: Str) {
+  for retirement in ["", `, "retired_on": "2027-01-01"`] {
+    expect run_with_topics(required, other, retirement)
+      == refused("course: questions stop and y write the same topic in different ways")
+  }
+}
+
+// Runs the command for a student who has passed the run of mocks, and has given these answers.
+fn run_with_answers(course: Str, answers: [Text]) -> CommandResult {
+  run_of = run_of_two().join(",")
+  write_file("course", course)
+  write_file("student", `{"answers": [` + answers.join(",") + `], "mocks": [` + run_of + `]}`)
+  run_command("course student --on 2027-01-07")
+}
+
+fn verdict_on_choice(right: Str, choice: Str) -> List<Text> {
+  course = small_course().replace(`"A"`, `"` + right + `"`)
+  verdict(run_with_answers(course, [answer("stop", "2027-01-04", choice)]))
+}
+
+fn expect_right(right: Str, choice: Str) {
+  expect verdict_on_choice(right, choice)
+    == ["Booking is open on 2027-01-07.", "- Mocks passed in a row: 2 (needs 2)"]
+}
+
+fn expect_wrong(right: Str, choice: Str) {
+  expect verdict_on_choice(right, choice) == [
+    "Booking is closed on 2027-01-07.",
+    "- Mocks passed in a row: 2 (needs 2)",
+    "- signs: 1 more to master",
+  ]
+}
+
+test "a space makes no difference, except between two digits" with scenarios {
+  scenarios.run(main, autostart: false, () => {
+    expect_retyped("road signs", "roadsigns")
+    expect_right("50 km/h", "50km/h")
+    expect_right("50km/h", "50 KM / H")
+    expect_right("1 1/2", `1 \t1/2`)
+    expect_wrong("1 1/2", "11/2")
+    expect_wrong("12", `1\t2`)
+    expect_wrong("1.5", "15")
+  })
+}
+
+test "ids and required topics still match exactly" with scenarios {
+  untagged = small_course().replace(`["signs"]`, `["road signs"]`).replace(`"signs"`, `"roadsigns"`)
+  scenarios.run(main, autostart: false, () => {
+    for (id, shown) in [("st op", "st op"), (`stop\u0000`, `stop\x00`)] {
+      expect run_with_answers(small_course(), [answer(id, "2027-01-04")])
+        == refused("student: question {shown}, answered on 2027-01-04, isn't in the course")
+    }
+
+    expect verdict(run_with(untagged, run_of_two())) == [
+      "Booking is closed on 2027-01-07.",
+      "- Mocks passed in a row: 2 (needs 2)",
+      "- road signs: no questions in use",
+    ]
+  })
+}
