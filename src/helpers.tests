@@ -9,7 +9,12 @@ pub fn day(number: Int) -> Date {
 // These all read differently, though some come close.
 pub table Word | text: Str {
   road_signs   | "road signs"
-  roads_igns   | "roads igns"
+  road_sign    | "road sign"
+  speed        | "50 km/h"
+  mixed_number | "1 1/2"
+  fraction     | "11/2"
+  arabic_12    | "١٢"
+  arabic_1_2   | "١ ٢"
   pave         | "pave"
   cobble       | "pavé"
   mass         | "masse"
@@ -26,7 +31,18 @@ pub type Quirk =
   | loose_accents
   | no_break_space
   | double_space
+  | extra_space(Space, at: u8)
+  | missing_space(at: u8)
   | invisible(Hidden, at: u8)
+
+pub table Space | char: Char {
+  plain         | ' '
+  tab           | '\t'
+  new_line      | '\n'
+  next_line     | '\u{85}'
+  narrow        | '\u{202f}'
+  ideographic   | '\u{3000}'
+}
 
 pub table Hidden   | char: Char {
   soft_hyphen      | '\u{ad}'
@@ -45,6 +61,8 @@ pub fn Typed.text(self) -> Text {
       :loose_accents => unicode.nfd(text)
       :no_break_space => text.replace(" ", "\u{a0}")
       :double_space => text.replace("  ", " ").replace(" ", "  ")
+      :extra_space(space, at) => with_extra_space(text.char_list(), space, at)
+      :missing_space(at) => with_missing_space(text.char_list(), at)
       :invisible(hidden, at) => {
         var chars = text.char_list()
         chars.insert(Int(at) % (chars.size + 1), hidden.char)
@@ -54,4 +72,21 @@ pub fn Typed.text(self) -> Text {
   }
 
   text
+}
+
+// A space beside such a character isn't one between two digits.
+fn keeps_digits_apart(char: Char) -> Bool {
+  unicode.is_printable(char) and not char.is_space() and not unicode.is_digit(char)
+}
+
+fn with_extra_space(take chars: List<Char>, space: Space, near: u8) -> Text {
+  at = Int(near) % chars.size
+  if at > 0 and chars[at - 1..at + 1].any(keeps_digits_apart) { chars.insert(at, space.char) }
+  Text.from_chars(chars)
+}
+
+fn with_missing_space(take chars: List<Char>, near: u8) -> Text {
+  at = Int(near) % chars.size
+  if chars[at].is_space() and chars[at - 1..at + 2].any(keeps_digits_apart) { _ = chars.remove(at) }
+  Text.from_chars(chars)
 }
