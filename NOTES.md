@@ -39,9 +39,10 @@ None.
   lists only if it's written exactly as in `booking.topics`.
 - A null for `booking.mock_valid_days` or `booking.optional_topics` is refused. Leave the field out.
 - Ids, topics, answers and choices may not be empty, or begin or end with any kind of space.
-- Two texts *read the same* if they differ only in case, spacing, invisible characters or how an
-  accent is encoded. A course is refused if two questions' topics read the same but aren't identical,
-  even if one of the questions is retired. Otherwise ids and topics match exactly.
+- Two texts *read the same* if they differ only in case, spaces, invisible characters or how an
+  accent is encoded. Between two digits of any script, having a space or none still counts.
+- A course is refused if two questions' topics read the same but aren't identical, even if one of the
+  questions is retired. Otherwise ids and topics match exactly.
 - A choice is right if it reads the same as the answer.
 - An answer to a question that the course lacks is refused, so retire a question instead of deleting it.
 - An unknown field, a repeated question id and a mastery level of 0 or above the top are refused.

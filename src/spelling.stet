@@ -6,7 +6,29 @@ import unicode
 // characters, and merges different words such as "Maße" and "Masse".
 pub fn key(text: Str) -> Text {
   visible = unicode.split_where(text, unicode.is_default_ignorable).join("")
-  unicode.fold_simple(unicode.nfd(unicode.words(visible).join(" ")))
+
+  // Folding comes first, since it turns a Greek iota subscript from a mark into a letter, and
+  // closing a gap could reorder the marks around it. The second NFD orders those that have met.
+  folded = unicode.fold_simple(unicode.nfd(visible))
+  unicode.nfd(without_gaps(folded))
+}
+
+// Between two digits one space is kept, since "1 1/2" isn't "11/2".
+fn without_gaps(text: Str) -> Text {
+  var kept = "", follows_digit = false, follows_space = false
+  for char in text.chars {
+    if char.is_space() {
+      follows_space = true
+    } else {
+      is_digit = unicode.is_digit(char)
+      if follows_digit and follows_space and is_digit { kept.push(' ') }
+      kept.push_char(char)
+      follows_digit = is_digit
+      follows_space = false
+    }
+  }
+
+  kept
 }
 
 pub fn read_the_same(one: Str, other: Str) -> Bool {
