@@ -705,6 +705,30 @@ test "a space makes no difference, except between two digits" with scenarios {
   })
 }
 
+test "a control character makes no difference" with scenarios {
+  scenarios.run(main, autostart: false, () => {
+    expect_retyped("signs", `signs\u0000`)
+    expect_retyped("signs", `si\u007fgns`)
+    expect_right("A", `A\u0000`)
+    expect_right("12", `1\u001f2`)
+    expect_wrong("A", `\u0000`)
+  })
+}
+
+test "an early answer to a changed question is right however it's spaced or padded" with scenarios {
+  course =
+    small_course().replace(`"A"`, `"A", "changes": [{"on": "2027-01-03", "answer": "50 km/h"}]`)
+  answers = [answer("stop", "2027-01-04", "50km/h"), answer("stop", "2027-01-06", `50 km/h\u0000`)]
+  scenarios.run(main, autostart: false, () => {
+    expect verdict(run_with_answers(course, answers))[0] == "Booking is open on 2027-01-07."
+    for on in 7..18 {
+      expect printed_on("{day(on)}").ends_with("\nNothing to review.\n")
+    }
+
+    expect printed_on("2027-01-18").ends_with("\nstop       signs  1      due today\n")
+  })
+}
+
 test "ids and required topics still match exactly" with scenarios {
   untagged = small_course().replace(`["signs"]`, `["road signs"]`).replace(`"signs"`, `"roadsigns"`)
   scenarios.run(main, autostart: false, () => {
