@@ -45,6 +45,9 @@ pub table Space | char: Char {
 }
 
 pub table Hidden   | char: Char {
+  nul              | '\u{0}'
+  unit_separator   | '\u{1f}'
+  delete           | '\u{7f}'
   soft_hyphen      | '\u{ad}'
   zero_width_space | '\u{200b}'
   direction_mark   | '\u{200f}'
