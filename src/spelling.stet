@@ -13,13 +13,14 @@ pub fn key(text: Str) -> Text {
   unicode.nfd(without_gaps(folded))
 }
 
-// Between two digits one space is kept, since "1 1/2" isn't "11/2".
+// Drops spaces and control characters. Between two digits one space is kept, since "1 1/2" isn't
+// "11/2".
 fn without_gaps(text: Str) -> Text {
   var kept = "", follows_digit = false, follows_space = false
   for char in text.chars {
     if char.is_space() {
       follows_space = true
-    } else {
+    } else if unicode.category(char) != :control {
       is_digit = unicode.is_digit(char)
       if follows_digit and follows_space and is_digit { kept.push(' ') }
       kept.push_char(char)
