@@ -715,6 +715,17 @@ test "a control character makes no difference" with scenarios {
   })
 }
 
+test "i, ı, I and İ are one letter" with scenarios {
+  scenarios.run(main, autostart: false, () => {
+    expect_retyped("ilk yardım", "İlk yardım")
+    expect_right("Hayır", "HAYIR")
+    expect_right("İki", "iki")
+    expect_right(`I\u0307ki`, "IKI")
+    expect_wrong("Sí", "Si")
+    expect_wrong("ön", "on")
+  })
+}
+
 test "an early answer to a changed question is right however it's spaced or padded" with scenarios {
   course =
     small_course().replace(`"A"`, `"A", "changes": [{"on": "2027-01-03", "answer": "50 km/h"}]`)
