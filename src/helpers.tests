@@ -21,6 +21,10 @@ pub table Word | text: Str {
   sizes        | "maße"
   twenty_two   | "22"
   two_squared  | "2²"
+  first_aid    | "ilk yardım"
+  if_only      | "si"
+  yes          | "sí"
+  dot_below    | "sị"
   cyrillic_b   | "б"
   yield        | "δώσε προτεραιότητα"
 }
@@ -28,12 +32,20 @@ pub table Word | text: Str {
 // Ways of typing or pasting a word that leave it the same word.
 pub type Quirk =
   | capitals
+  | other_i(LetterI)
   | loose_accents
   | no_break_space
   | double_space
   | extra_space(Space, at: u8)
   | missing_space(at: u8)
   | invisible(Hidden, at: u8)
+
+pub table LetterI | char: Char {
+  small           | 'i'
+  dotless         | 'ı'
+  capital         | 'I'
+  dotted_capital  | 'İ'
+}
 
 pub table Space | char: Char {
   plain         | ' '
@@ -61,6 +73,9 @@ pub fn Typed.text(self) -> Text {
   for quirk in @quirks {
     text = match quirk {
       :capitals => Text.from_chars(text.char_list().map(unicode.upper_char))
+      :other_i(other) => Text.from_chars(unicode.nfd(text).char_list().map(char => {
+        if LetterI.all.any(each => each.char == char) { other.char } else { char }
+      }))
       :loose_accents => unicode.nfd(text)
       :no_break_space => text.replace(" ", "\u{a0}")
       :double_space => text.replace("  ", " ").replace(" ", "  ")

@@ -12,3 +12,20 @@ test "just the spaces and the invisible characters are ignored, and a space part
     if is_invisible or char.is_space() { expect read_the_same("1{char} {char}2", "1 2") }
   }
 }
+
+test "every character reads the same in either case, and however it's encoded" {
+  set_time_limit(120s)
+  for char in every_char() {
+    text = "{char}"
+    expect read_the_same(text, "{unicode.upper_char(char)}")
+    expect read_the_same(text, "{unicode.lower_char(char)}")
+    expect read_the_same(text, unicode.nfd(text))
+  }
+}
+
+test "the dot of İ is part of the letter, and any other dot is an accent" {
+  expect read_the_same("ị", each("İ\u{323}", "I\u{307}\u{323}", "ı\u{323}"))
+  expect read_the_same("í", each("İ\u{301}", "ı\u{301}"))
+  expect not read_the_same("í", "í\u{307}")
+  expect not read_the_same("iz", "iż")
+}
