@@ -1,6 +1,8 @@
 // Which texts a reader would take to be the same.
 import unicode
 
+const dot_above: Char = '\u{307}'
+
 // Texts have the same key if they differ only in case, spacing, invisible characters, or whether an
 // accent was typed apart from its letter. `unicode.name_key` won't do: it keeps invisible
 // characters, and merges different words such as "Maße" and "Masse".
@@ -10,7 +12,7 @@ pub fn key(text: Str) -> Text {
   // Folding comes first, since it turns a Greek iota subscript from a mark into a letter, and
   // closing a gap could reorder the marks around it. The second NFD orders those that have met.
   folded = unicode.fold_simple(unicode.nfd(visible))
-  unicode.nfd(without_gaps(folded))
+  with_one_i(unicode.nfd(without_gaps(folded)))
 }
 
 // Drops spaces and control characters. Between two digits one space is kept, since "1 1/2" isn't
@@ -30,6 +32,26 @@ fn without_gaps(text: Str) -> Text {
   }
 
   kept
+}
+
+// The text is folded and in NFD, so an İ is an i and then a dot, with any marks below in between.
+fn with_one_i(text: Str) -> Text {
+  var kept = "", is_on_i = false
+  for char in text.chars {
+    if is_on_i and char == dot_above { continue }
+    is_on_i = char is 'i' | 'ı' or is_on_i and goes_before_the_dot(char)
+    kept.push_char(if char == 'ı' { 'i' } else { char })
+  }
+
+  kept
+}
+
+fn goes_before_the_dot(char: Char) -> Bool {
+  is_mark(char) and unicode.nfd("{dot_above}{char}") == "{char}{dot_above}"
+}
+
+fn is_mark(char: Char) -> Bool {
+  unicode.category(char) is :nonspacing_mark | :spacing_mark | :enclosing_mark
 }
 
 pub fn read_the_same(one: Str, other: Str) -> Bool {
