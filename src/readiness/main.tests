@@ -726,6 +726,24 @@ test "i, ı, I and İ are one letter" with scenarios {
   })
 }
 
+test "an accent on a Greek letter makes no difference" with scenarios {
+  scenarios.run(main, autostart: false, () => {
+    expect_retyped("Σήματα", "ΣΗΜΑΤΑ")
+    expect_right("Όχι", "ΟΧΙ")
+    expect_right("Μάιος", "ΜΑΪΟΣ")
+    expect_right("πότε", "ποτέ")
+  })
+}
+
+test "a choice that only looks or sounds like the answer is wrong" with scenarios {
+  scenarios.run(main, autostart: false, () => {
+    expect_wrong("Straße", "STRASSE")
+    expect_wrong("A", "Ａ")
+    expect_wrong("A", `\u0410`)
+    expect_wrong("driver's", "driver’s")
+  })
+}
+
 test "an early answer to a changed question is right however it's spaced or padded" with scenarios {
   course =
     small_course().replace(`"A"`, `"A", "changes": [{"on": "2027-01-03", "answer": "50 km/h"}]`)
