@@ -7,31 +7,37 @@ pub fn day(number: Int) -> Date {
 }
 
 // These all read differently, though some come close.
-pub table Word | text: Str {
-  road_signs   | "road signs"
-  road_sign    | "road sign"
-  speed        | "50 km/h"
-  mixed_number | "1 1/2"
-  fraction     | "11/2"
-  arabic_12    | "١٢"
-  arabic_1_2   | "١ ٢"
-  pave         | "pave"
-  cobble       | "pavé"
-  mass         | "masse"
-  sizes        | "maße"
-  twenty_two   | "22"
-  two_squared  | "2²"
-  first_aid    | "ilk yardım"
-  if_only      | "si"
-  yes          | "sí"
-  dot_below    | "sị"
-  cyrillic_b   | "б"
-  yield        | "δώσε προτεραιότητα"
+pub table Word  | text: Str {
+  road_signs    | "road signs"
+  road_sign     | "road sign"
+  speed         | "50 km/h"
+  mixed_number  | "1 1/2"
+  fraction      | "11/2"
+  arabic_12     | "١٢"
+  arabic_1_2    | "١ ٢"
+  pave          | "pave"
+  cobble        | "pavé"
+  mass          | "masse"
+  sizes         | "maße"
+  twenty_two    | "22"
+  two_squared   | "2²"
+  first_aid     | "ilk yardım"
+  if_only       | "si"
+  yes           | "sí"
+  dot_below     | "sị"
+  cyrillic_b    | "б"
+  short_i       | "й"
+  cyrillic_i    | "и"
+  may           | "Μάιος"
+  mixed_scripts | "ά é"
+  mixed_plain   | "ά e"
+  yield         | "δώσε προτεραιότητα"
 }
 
 // Ways of typing or pasting a word that leave it the same word.
 pub type Quirk =
   | capitals
+  | greek_capitals
   | other_i(LetterI)
   | loose_accents
   | no_break_space
@@ -73,6 +79,7 @@ pub fn Typed.text(self) -> Text {
   for quirk in @quirks {
     text = match quirk {
       :capitals => Text.from_chars(text.char_list().map(unicode.upper_char))
+      :greek_capitals => in_greek_capitals(text)
       :other_i(other) => Text.from_chars(unicode.nfd(text).char_list().map(char => {
         if LetterI.all.any(each => each.char == char) { other.char } else { char }
       }))
@@ -90,6 +97,16 @@ pub fn Typed.text(self) -> Text {
   }
 
   text
+}
+
+// Capitals have no stress accent, and may gain a diaeresis in its place.
+fn in_greek_capitals(text: Str) -> Text {
+  var written = unicode.nfc(text)
+  for (small, capital) in [("άι", "ΑΪ"), ("ά", "Α"), ("ό", "Ο"), ("ώ", "Ω")] {
+    written = written.replace(small, capital)
+  }
+
+  Text.from_chars(written.char_list().map(unicode.upper_char))
 }
 
 // A space beside such a character isn't one between two digits.

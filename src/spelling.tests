@@ -29,3 +29,22 @@ test "the dot of İ is part of the letter, and any other dot is an accent" {
   expect not read_the_same("í", "í\u{307}")
   expect not read_the_same("iz", "iż")
 }
+
+test "an accent counts on every letter that isn't Greek, and on none that is" {
+  set_time_limit(120s)
+
+  // These are the acute, grave, circumflex and diaeresis, and the two breathings.
+  accents = "\u{301}\u{300}\u{342}\u{308}\u{313}\u{314}"
+  for letter in every_char().filter(unicode.is_letter) {
+    // The micro sign is a μ in another encoding.
+    is_greek = unicode.script(letter) == :greek or letter == '\u{b5}'
+    for accent in accents.chars {
+      expect read_the_same("{letter}{accent}", "{letter}") == is_greek
+    }
+  }
+}
+
+test "an iota subscript is an iota, and not an accent" {
+  expect read_the_same("ᾄδω", each("ΑΙΔΩ", "αιδω"))
+  expect not read_the_same("ᾄδω", "αδω")
+}
