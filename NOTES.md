@@ -41,7 +41,8 @@ None.
 - Ids, topics, answers and choices may not be empty, or begin or end with any kind of space.
 - Two texts *read the same* if they differ only in case, spaces, invisible characters or how an
   accent is encoded. Between two digits of any script, having a space or none still counts. A control
-  character is invisible, unless it's a space, as a tab is. i, ı, I and İ are one letter, in any text.
+  character is invisible, unless it's a space, as a tab is. i, ı, I and İ are one letter, in any text. Accents on
+  Greek letters are ignored, and those on other letters count.
 - A course is refused if two questions' topics read the same but aren't identical, even if one of the
   questions is retired. Otherwise ids and topics match exactly.
 - A choice is right if it reads the same as the answer.

@@ -3,16 +3,17 @@ import unicode
 
 const dot_above: Char = '\u{307}'
 
-// Texts have the same key if they differ only in case, spacing, invisible characters, or whether an
-// accent was typed apart from its letter. `unicode.name_key` won't do: it keeps invisible
-// characters, and merges different words such as "Maße" and "Masse".
+// Texts have the same key if they read the same, by the rule in README.md. `unicode.name_key` won't
+// do: it keeps invisible characters, and merges different words such as "Maße" and "Masse".
 pub fn key(text: Str) -> Text {
   visible = unicode.split_where(text, unicode.is_default_ignorable).join("")
 
   // Folding comes first, since it turns a Greek iota subscript from a mark into a letter, and
   // closing a gap could reorder the marks around it. The second NFD orders those that have met.
   folded = unicode.fold_simple(unicode.nfd(visible))
-  with_one_i(unicode.nfd(without_gaps(folded)))
+  closed_up = without_gaps(folded)
+  if closed_up.is_ascii() { return closed_up }  // The last steps would only take time.
+  without_greek_accents(with_one_i(unicode.nfd(closed_up)))
 }
 
 // Drops spaces and control characters. Between two digits one space is kept, since "1 1/2" isn't
@@ -48,6 +49,22 @@ fn with_one_i(text: Str) -> Text {
 
 fn goes_before_the_dot(char: Char) -> Bool {
   is_mark(char) and unicode.nfd("{dot_above}{char}") == "{char}{dot_above}"
+}
+
+// Greek capitals are written without accents or breathings. The text is in NFD.
+fn without_greek_accents(text: Str) -> Text {
+  var kept = "", base: Char = ' '
+  for char in text.chars {
+    if char is '\u{300}'..='\u{36f}' and is_greek_letter(base) { continue }
+    if not is_mark(char) { base = char }
+    kept.push_char(char)
+  }
+
+  kept
+}
+
+fn is_greek_letter(char: Char) -> Bool {
+  unicode.script(char) == :greek and unicode.is_letter(char)
 }
 
 fn is_mark(char: Char) -> Bool {
