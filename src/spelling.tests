@@ -48,3 +48,42 @@ test "an iota subscript is an iota, and not an accent" {
   expect read_the_same("ᾄδω", each("ΑΙΔΩ", "αιδω"))
   expect not read_the_same("ᾄδω", "αδω")
 }
+
+// Evens out only case, the width of a gap, Unicode's invisible characters and how an accent is
+// encoded.
+fn plainly(text: Str) -> Text {
+  visible = Text.from_chars(text.char_list().filter(char => not unicode.is_default_ignorable(char)))
+  unicode.fold_simple(unicode.nfd(unicode.words(visible).join(" ")))
+}
+
+// Each of these is treated specially by some step, or changes how its neighbors are.
+const awkward = "a1iİıαᾳΪ \t\u{0}\u{200b}\u{301}\u{307}\u{323}\u{345}"
+
+test "texts that are plainly the same read the same, whatever meets in them" {
+  set_time_limit(120s)
+  var texts: List<Text> = [""]
+  for _ in 0..4 {
+    texts = texts.flat_map(text => awkward.char_list().map(char => "{text}{char}"))
+  }
+
+  for text in texts { expect read_the_same(text, plainly(text)) }
+}
+
+test "no character is taken for another, but for the Turkish i and accented Greek" {
+  set_time_limit(120s)
+  for char in every_char() {
+    plain = plainly("{char}").char_list()
+    first = plain.first() else continue
+    if unicode.category(char) == :control { continue }
+
+    expected: Text = if char is 'ı' | 'İ' {
+      "i"
+    } else if unicode.script(first) == :greek and unicode.is_letter(first) {
+      Text.from_chars(plain.filter(unicode.is_letter))
+    } else {
+      Text.from_chars(plain)
+    }
+
+    expect key("{char}") == expected
+  }
+}
