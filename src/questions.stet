@@ -72,6 +72,12 @@ pub fn Question.accepts(self, choice: Str, today: Date) -> Bool {
     }
   }
 
+  prove every change in @changes {
+    if change.on <= today and not @changes_between(change.on, today) {
+      @latest_change(today) == change
+    }
+  }
+
   spelling.read_the_same(choice, @latest_change(today)?.answer else @answer)
 }
 
