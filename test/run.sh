@@ -98,6 +98,18 @@ test "$(sed -n 2,4p out)" = "- Mocks passed in a row: 26 (needs 1)
 - Passes too old to count: 370000
 - Extra passes on the same day, not counted: 129974"
 
+# A failure on the third day from the end, listed before that day's 5,000 passes, leaves two days.
+sed '1s/$/{"on": "2026-04-23", "score": 30, "out_of": 50},/' passes.json > failed.json
+"$PROGRAM" strict.json failed.json --on 2026-04-25 > out
+test "$(sed -n 2,3p out)" = "- Mocks passed in a row: 2 (needs 1)
+- Extra passes on the same day, not counted: 9998"
+
+# All 500,000 choices are right only once their spaces, padding, i and Greek accents are evened out.
+sed 's/"A"/"Όχι, hayır: 50 km"/' course.json > worded.json
+sed 's/"A"/"ΟΧΙ,HAYIR:50KM\\u0000"/' student.json > typed.json
+"$PROGRAM" worded.json typed.json --on 2026-04-25 > out
+test "$(grep -c ' 0 0 0 100 *current$' out)" = 50
+
 # Without --on, the day is the local one. These two zones never share a date.
 echo '{"answers": [], "mocks": []}' > new.json
 for zone in EAST-13 WEST12; do
