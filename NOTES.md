@@ -14,7 +14,7 @@ None.
 7. Listing the mocks in another order, or entering one again anywhere, never changes the run or whether
    booking is open.
 8. The run, the passes too old to count and the extra passes on the same day add up to the passes
-   since the latest failure.
+   since the latest failure, which are those dated on a later day than it.
 9. In a course that lists its optional topics, no question has a topic that the instructor didn't list.
 10. A plan never has more than the day's number of questions, a question twice, or one that isn't due.
 11. Answering a plan's first question that day, right or wrong, leaves exactly the rest of it.
@@ -23,6 +23,9 @@ None.
 13. A forecast never opens booking.
 14. No plan has a question on a day off.
 15. Listing days off never changes a level, the review list or whether booking is open.
+16. Texts read the same just when they differ only in the ways that README.md lists. That one rule marks
+    choices and compares questions' topics.
+17. No course is accepted in which two questions' topics read the same but aren't identical.
 
 ## Other rules
 - An early right answer changes nothing: it neither restarts the interval nor puts off fading.
@@ -31,21 +34,15 @@ None.
 - A topic is current when the instructor's percentage of its questions are on the instructor's level
   or higher, after fading, even while reviews are overdue.
 - A required topic with no questions in use keeps booking closed.
-- A mock is only a score. It moves no question and is never marked again.
-- Every failure ends the run, however old. A pass is since a failure only if it's dated on a later day,
-  in the forecast's missing passes too.
+- A mock is only a score, out of any total from 1 up. It moves no question and is never marked again.
+- Every failure ends the run, however old.
 - A pass that's too old is counted only as that, even if it shares its day with another.
 - `booking.optional_topics` changes nothing in a report. A name may be repeated in it, and is in both
   lists only if it's written exactly as in `booking.topics`.
 - A null for `booking.mock_valid_days` or `booking.optional_topics` is refused. Leave the field out.
 - Ids, topics, answers and choices may not be empty, or begin or end with any kind of space.
-- Two texts *read the same* if they differ only in case, spaces, invisible characters or how an
-  accent is encoded. Between two digits of any script, having a space or none still counts. A control
-  character is invisible, unless it's a space, as a tab is. i, ı, I and İ are one letter, in any text. Accents on
-  Greek letters are ignored, and those on other letters count.
-- A course is refused if two questions' topics read the same but aren't identical, even if one of the
-  questions is retired. Otherwise ids and topics match exactly.
-- A choice is right if it reads the same as the answer.
+- A Greek iota subscript reads as the letter ι. An accent that's parted from it by a space or a control
+  character is on that ι, and so is ignored.
 - An answer to a question that the course lacks is refused, so retire a question instead of deleting it.
 - An unknown field, a repeated question id and a mastery level of 0 or above the top are refused.
 - A question's changes are listed oldest first, on different dates. Each one resets it, even if it

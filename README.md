@@ -49,11 +49,34 @@ choices again, and resets nothing.
 
 Each student has a file of dated answers and mock scores, as in [demo/student.json](demo/student.json).
 Entries may be in any order, but list one day's answers in the order that they were given. It may also list
-[days off](#days-off).
+[days off](#days-off). An empty choice is refused, so enter a skipped question as a wrong choice.
 
 **A mistyped date can hide a failure,** and can't be told from a true one. A failed mock dated after the
 report's day is left out, and shows only in the count of entries with a later date. One dated before
 the passes doesn't end their run, and doesn't show at all.
+
+## Which texts read the same
+A choice is right if it *reads the same* as the answer. A course is refused if two questions' topics read
+the same but aren't identical, even if one of the questions is retired. Ids, and the names in
+`booking.topics` and `booking.optional_topics`, have to match exactly.
+
+Two texts read the same if they differ only in these ways:
+- **Case,** or whether an accent is encoded apart from its letter.
+- **Spaces** of any kind, so "50km/h" is "50 km/h". But between two digits, in any script, having a space
+  or none counts, so "1 1/2" isn't "11/2".
+- **Invisible characters,** such as a soft hyphen or a control character. A control character that's a
+  space, such as a tab, is taken as a space.
+- **i, ı, I and İ,** which are one letter in any text, so "HAYIR" is "Hayır".
+- **Accents on Greek letters,** including the diaeresis and the breathings, so "ΟΧΙ" is "Όχι". Accents on
+  other letters count, so "Si" isn't "Sí".
+
+A text doesn't say what language it's in, so no rule can always be right:
+- A few different words read the same, such as "πότε" and "ποτέ", or "sınır" and "sinir". One is marked right
+  for the other, and a course's questions can't have both as topics.
+- "STRASSE" is wrong for "Straße". So is a full-width or Cyrillic letter for a Latin one, and a curly
+  apostrophe for a straight one. A topic that's retyped in such a way is caught only by `optional_topics`.
+
+**Option letters, such as "A", are the safest answers.**
 
 ## The run of mocks
 Every failure ends the run. Mocks have no time of day, so a pass on a failure's day is like any before it,
@@ -191,13 +214,13 @@ These hold of every plan that `readiness.plan` returns:
   the report's day.
 
 `assess` and `plan` refuse a student only for an answer to a question that the course lacks. `Course.new`
-refuses just a repeated id, two questions whose topics match but aren't identical (such as "signs" and
+refuses just a repeated id, two questions whose topics read the same but aren't identical (such as "signs" and
 "Signs"), a mastery level above the top and, if optional topics are listed, a topic in both lists or a
 question's topic in neither. Otherwise it keeps what it's given.
 
-**Which spellings match is only tested.** So the proofs say what a right or a wrong choice does, but not
+**Which texts read the same is only tested.** So the proofs say what a right or a wrong choice does, but not
 that "a" is right and "B" is wrong when the answer is "A". Nor do they say which spellings of a topic are
-caught. [REVIEWS.md](REVIEWS.md) has some that are missed.
+caught. The tests try every Unicode character, and generated ways of typing a list of words.
 
 It's proved that no call of the library panics, even on damaged JSON. The other proofs start at a `Course`
 and a `Student`, and stop at the `Report` or the `Plan`. None says how much time or memory a call takes.

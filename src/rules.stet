@@ -1,5 +1,5 @@
 // The rules of NOTES.md that are proved of what `assess` and `plan` return. Nothing here is run.
-// `assess` itself claims rule 8 and the topics of rule 2, and Course claims rule 9.
+// `assess` itself claims rule 8 and the topics of rule 2, and Course claims rules 9 and 17.
 part proofs/rules, proofs/plans
 
 import time { Date, DayNumber }
