@@ -6,7 +6,7 @@ None.
 ## Rules that must always hold
 1. Answering a question again before its interval has passed never raises its level.
 2. Booking opens only when every required topic is current and the required run of mock exams has
-   been passed, on that many different days, with none of those passes too old.
+   been passed, on that many different days, with none of those passes too old. A forecast never opens it.
 3. Each question sits on exactly one level.
 4. Retired questions count for nothing.
 5. A neglected question fades, and stays on the review list until it is answered.
@@ -15,17 +15,16 @@ None.
    booking is open.
 8. The run, the passes too old to count and the extra passes on the same day add up to the passes
    since the latest failure, which are those dated on a later day than it.
-9. In a course that lists its optional topics, no question has a topic that the instructor didn't list.
-10. A plan never has more than the day's number of questions, a question twice, or one that isn't due.
+9. No course is accepted in which two questions' topics read the same but aren't identical. Nor is one that
+   lists its optional topics, and has a question whose topic the instructor didn't list.
+10. A plan never has more than the day's number of questions, a question twice, or one that isn't due. On a
+    day off it has none.
 11. Answering a plan's first question that day, right or wrong, leaves exactly the rest of it.
 12. A student who follows the plans, answering right, first has every required topic current on the
     forecast day. Entries that were already dated after the report's day play no part.
-13. A forecast never opens booking.
-14. No plan has a question on a day off.
-15. Listing days off never changes a level, the review list or whether booking is open.
-16. Texts read the same just when they differ only in the ways that README.md lists. That one rule marks
+13. Listing days off never changes a level, the review list or whether booking is open.
+14. Texts read the same just when they differ only in the ways that README.md lists. That one rule marks
     choices and compares questions' topics.
-17. No course is accepted in which two questions' topics read the same but aren't identical.
 
 ## Other rules
 - An early right answer changes nothing: it neither restarts the interval nor puts off fading.
@@ -58,6 +57,6 @@ None.
 - An early answer uses up none of the day's plan, even if it's wrong.
 - A `--plan` number above 2^63 - 1 is a wrong command line.
 - A forecast looks no further than 9999-12-31, the last date there is.
-- By rules 12 and 14, a forecast supposes that nothing is answered on a day off. Such days count toward
+- By rules 10 and 12, a forecast supposes that nothing is answered on a day off. Such days count toward
   its 365, and it can fall on one, as when the last unmastered question is retired then.
 - All seven weekdays may be rest days, and a period away may be of any length, past or future.

@@ -1,5 +1,5 @@
 // The rules of NOTES.md that are proved of what `assess` and `plan` return. Nothing here is run.
-// `assess` itself claims rule 8 and the topics of rule 2, and Course claims rules 9 and 17.
+// `assess` itself claims rule 8 and the topics of rule 2, and Course claims rule 9.
 part proofs/rules, proofs/plans
 
 import time { Date, DayNumber }
@@ -331,6 +331,22 @@ pub proof fn plan_is_part_of_the_review_list(
   }
 }
 
+// Rule 10 on a day off. No other day is taken for a day off, so none loses its plan.
+pub proof fn day_off_has_no_questions(
+  course: Course,
+  student: Student,
+  today: Date,
+  per_day: PerDay,
+) {
+  spec is_off = student.rest_days.has(days_off.weekday_of(today))
+    or student.away.any(period => period.from <= today <= period.to)
+
+  claim if plan(course, student, today, per_day) returns planned { planned.is_day_off == is_off }
+  claim if is_off and plan(course, student, today, per_day) returns planned {
+    planned.to_study.is_empty()
+  }
+}
+
 // Rule 11. The answer may have any choice.
 pub proof fn answering_the_first_leaves_the_rest(
   course: Course,
@@ -430,23 +446,7 @@ pub proof fn forecast_counts_the_passes_left(
   }
 }
 
-// Rule 14. No other day is taken for a day off, so none loses its plan.
-pub proof fn day_off_has_no_questions(
-  course: Course,
-  student: Student,
-  today: Date,
-  per_day: PerDay,
-) {
-  spec is_off = student.rest_days.has(days_off.weekday_of(today))
-    or student.away.any(period => period.from <= today <= period.to)
-
-  claim if plan(course, student, today, per_day) returns planned { planned.is_day_off == is_off }
-  claim if is_off and plan(course, student, today, per_day) returns planned {
-    planned.to_study.is_empty()
-  }
-}
-
-// Rule 15. The two students may list any days off, or none.
+// Rule 13. The two students may list any days off, or none.
 pub proof fn days_off_change_no_report(course: Course, one: Student, other: Student, today: Date) {
   require one.answers == other.answers, one.mocks == other.mocks
 
