@@ -1,4 +1,4 @@
-import ./helpers { Typed }
+import ./typings { Typed }
 
 const valid = `{"ladder": {"interval_days": [1, 3], "fade_days": 7},`
   + `"mastery": {"level": 1, "percent": 80},`

@@ -1,4 +1,5 @@
-import ./helpers { Quirk, Typed, Word, day }
+import ./helpers { day }
+import ./typings { Quirk, Typed, Word }
 
 fn speed_limit() -> Question {
   changes: Changes = [Change { on: day(10), answer: "B" }, Change { on: day(20), answer: "A" }]
