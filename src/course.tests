@@ -1,3 +1,4 @@
+import ./helpers { School, question, refusal }
 import ./typings { Typed }
 
 const valid = `{"ladder": {"interval_days": [1, 3], "fade_days": 7},`
@@ -7,12 +8,6 @@ const valid = `{"ladder": {"interval_days": [1, 3], "fade_days": 7},`
   + `{"id": "q2", "topic": "signs", "answer": "B", "changes":`
   + `[{"on": "2027-01-01", "answer": "C"}, {"on": "2027-01-02", "answer": "D"}]}]}`
 
-// Why the course is refused once `right` is replaced by `wrong`.
-fn refusal(right: Str, wrong: Str) -> Text {
-  _ = Course.from_json(valid.replace(right, wrong)) catch e { return "{e}" }
-  "accepted"
-}
-
 test "a course is read from JSON" {
   course = Course.from_json(valid)
   expect course.booking == Requirements { topics: ["signs"], mock_run: 2, mock_pass_percent: 86 }
@@ -20,29 +15,34 @@ test "a course is read from JSON" {
 }
 
 test "a course that contradicts itself is refused" {
-  expect refusal("q2", "q1") == "question q1 is listed twice"
-  expect refusal(`"level": 1`, `"level": 2`)
+  expect refusal(Course.from_json, valid.replace("q2", "q1")) == "question q1 is listed twice"
+  expect refusal(Course.from_json, valid.replace(`"level": 1`, `"level": 2`))
     == "the mastery level is above the ladder's top level, 1"
 }
 
 test "a bad value is refused, with its place" {
-  expect refusal("[1, 3]", "[0, 3]") == `"ladder.interval_days[0]": must be at least one day`
-  expect refusal("[1, 3]", "[1]")
+  expect refusal(Course.from_json, valid.replace("[1, 3]", "[0, 3]"))
+    == `"ladder.interval_days[0]": must be at least one day`
+  expect refusal(Course.from_json, valid.replace("[1, 3]", "[1]"))
     == `"ladder.interval_days": needs an interval for level 0 and for level 1`
-  expect refusal(`"level": 1`, `"level": 0`).starts_with(`"mastery": the level must be at least 1`)
-  expect refusal("80", each("0", "101")) == `"mastery.percent": must be 1 to 100`
-  expect refusal(`"B"`, each(`""`, `"B "`))
+  expect refusal(Course.from_json, valid.replace(`"level": 1`, `"level": 0`))
+    .starts_with(`"mastery": the level must be at least 1`)
+  expect refusal(Course.from_json, valid.replace("80", each("0", "101")))
+    == `"mastery.percent": must be 1 to 100`
+  expect refusal(Course.from_json, valid.replace(`"B"`, each(`""`, `"B "`)))
     == `"questions[1].answer": can't be empty, or begin or end with a space`
-  expect refusal("01-02", "01-01")
+  expect refusal(Course.from_json, valid.replace("01-02", "01-01"))
     == `"questions[1].changes": must be on different dates, oldest first`
-  expect refusal("retired_on", "retired").contains("retired isn't allowed here")
+  expect refusal(Course.from_json, valid.replace("retired_on", "retired"))
+    .contains("retired isn't allowed here")
 }
 
 test "a pass is valid for a whole number of days, and at least one" {
-  expect refusal("86", `86, "mock_valid_days": 1`) == "accepted"
-  expect refusal("86", `86, "mock_valid_days": ` + each("0", "-1"))
+  expect refusal(Course.from_json, valid.replace("86", `86, "mock_valid_days": 1`)) == "accepted"
+  expect refusal(Course.from_json, valid.replace("86", `86, "mock_valid_days": ` + each("0", "-1")))
     == `"booking.mock_valid_days": must be at least one day`
-  expect refusal("86", `86, "mock_valid_days": ` + each("1.5", `"30"`, "null"))
+  not_whole = each("1.5", `"30"`, "null")
+  expect refusal(Course.from_json, valid.replace("86", `86, "mock_valid_days": ` + not_whole))
     .starts_with(`"booking.mock_valid_days": `)
 }
 
@@ -50,16 +50,14 @@ test "a space of any kind around a name or an answer is refused" {
   label = each("q1", "signs", "A", "D")
   space = each(" ", "\u{a0}", "\u{202f}", "\u{3000}")
   spaced = each("{space}{label}", "{label}{space}")
-  expect refusal(label, spaced).ends_with("can't be empty, or begin or end with a space")
+  expect refusal(Course.from_json, valid.replace(label, spaced))
+    .ends_with("can't be empty, or begin or end with a space")
 }
 
 // Why a course is refused when its questions have these topics.
 fn refusal_of_topics(names: [Text], optional_topics: List<Label>? = none) -> Text {
-  bank = List.filled_by(names.size, at => Question { id: "q{at}", topic: names[at], answer: "A" })
-  usual = Course.from_json(valid)
-  booking = Requirements { ..usual.booking, optional_topics }
-  _ = Course.new(usual.ladder, usual.mastery, booking, bank) catch e { return "{e}" }
-  "accepted"
+  bank = List.filled_by(names.size, at => question("q{at}", names[at]))
+  refusal(School.course, School { questions: bank, optional_topics })
 }
 
 test "a question can't slip out of its topic by how the name was typed" {
@@ -94,7 +92,8 @@ test "listing a second way to write a required topic doesn't let a question slip
 }
 
 test "the optional topics have to be a list of names" {
-  expect refusal("86", `86, "optional_topics": []`) == "accepted"
-  expect refusal("86", `86, "optional_topics": ` + each("null", `"towing"`, `[""]`, `["towing "]`))
+  expect refusal(Course.from_json, valid.replace("86", `86, "optional_topics": []`)) == "accepted"
+  not_names = each("null", `"towing"`, `[""]`, `["towing "]`)
+  expect refusal(Course.from_json, valid.replace("86", `86, "optional_topics": ` + not_names))
     .starts_with(`"booking.optional_topics`)
 }

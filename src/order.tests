@@ -1,6 +1,4 @@
-import ./course { Requirements }
-import ./ladder { Ladder }
-import ./topics { Mastery }
+import ./helpers { School }
 
 // A question's topic is the first letter of its id.
 fn at(id: Label, level: Level, due: Reason?) -> Standing {
@@ -11,13 +9,8 @@ fn unseen(ids: Str) -> List<Standing> { ids.words().map(id => at(id, 0, :never_a
 
 // The topics s and r are required, in that order, and the mastery level is 2.
 fn ordered(all: [Standing], count: Int = Int.max_value()) -> Text {
-  school = Course.new(
-    Ladder { interval_days: [1, 2, 5, 14], fade_days: 7 },
-    Mastery { level: 2, percent: 100 },
-    Requirements { topics: ["s", "r", "s"], mock_run: 2, mock_pass_percent: 86 },
-    [],
-  )
-  first(school, all, count).map(each => each.question).join(" ")
+  course = School { required: ["s", "r", "s"] }.course()
+  first(course, all, count).map(each => each.question).join(" ")
 }
 
 test "every stage of the required topics comes before any of the others" {

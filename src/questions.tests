@@ -1,4 +1,4 @@
-import ./helpers { day }
+import ./helpers { chose, day }
 import ./typings { Quirk, Typed, Word }
 
 fn speed_limit() -> Question {
@@ -6,30 +6,29 @@ fn speed_limit() -> Question {
   Question { id: "limit", topic: "rules", answer: "A", changes, retired_on: day(30) }
 }
 
-fn chose(on: Int, take choice: Label) -> Answer {
-  Answer { on: day(on), question: "limit", choice }
-}
-
-fn marks(answers: [Answer], today: Int) -> List<Bool> {
+// Marks the speed limit's answers that count, each given as its day and its choice.
+fn marks(choices: [(Int, Label)], today: Int) -> List<Bool> {
+  answers = choices.map(((on, choice)) => chose(day(on), "limit", choice))
   speed_limit().attempts(answers, day(today)).map(attempt => attempt.is_right)
 }
 
 test "a choice is marked whatever its case" {
-  expect marks([chose(1, "A"), chose(2, "a"), chose(3, "B")], 9) == [true, true, false]
+  expect marks([(1, "A"), (2, "a"), (3, "B")], 9) == [true, true, false]
 }
 
 test "a change resets the question from its own date" {
-  answers = [chose(8, "A"), chose(9, "B"), chose(10, "A"), chose(10, "B")]
-  expect marks(answers, 9) == [true, false]
-  expect marks(answers, 10) == [false, true]
+  choices: List<(Int, Label)> = [(8, "A"), (9, "B"), (10, "A"), (10, "B")]
+  expect marks(choices, 9) == [true, false]
+  expect marks(choices, 10) == [false, true]
 }
 
 test "changing an answer back doesn't revive old answers" {
-  expect marks([chose(1, "A"), chose(15, "B")], 20).is_empty()
+  expect marks([(1, "A"), (15, "B")], 20).is_empty()
 }
 
 test "answers from the future, or to another question, don't count" {
-  expect marks([chose(6, "A"), Answer { ..chose(1, "A"), question: "other" }], 5).is_empty()
+  answers = [chose(day(6), "limit"), chose(day(1), "other")]
+  expect speed_limit().attempts(answers, day(5)).is_empty()
 }
 
 test "a question is retired from its own date" {

@@ -1,13 +1,7 @@
-import ./helpers { day }
+import ./helpers { chose, day, question }
 import ./questions { Change }
 
 const rungs = Ladder { interval_days: [1, 2, 5], fade_days: 10 }
-
-fn question(take id: Label) -> Question { Question { id, topic: "signs", answer: "A" } }
-
-fn chose(on: Int, take id: Label, take choice: Label) -> Answer {
-  Answer { on: day(on), question: id, choice }
-}
 
 fn on_day_six() -> List<Standing> {
   bank = [
@@ -20,14 +14,14 @@ fn on_day_six() -> List<Standing> {
     question("missed"),
   ]
   answers = [
-    chose(3, "resting", "A"),
-    chose(1, "resting", "A"),
-    chose(4, "due", "A"),
-    chose(1, "late", "A"),
-    chose(7, "new", "A"),
-    chose(4, "changed", "A"),
-    chose(1, "retired", "B"),
-    chose(4, "missed", "B"),
+    chose(day(3), "resting", "A"),
+    chose(day(1), "resting", "A"),
+    chose(day(4), "due", "A"),
+    chose(day(1), "late", "A"),
+    chose(day(7), "new", "A"),
+    chose(day(4), "changed", "A"),
+    chose(day(1), "retired", "B"),
+    chose(day(4), "missed", "B"),
   ]
   replay(rungs, bank, answers, day(6))
 }

@@ -1,22 +1,20 @@
-import readiness { Answer, Ladder, Mastery, Mock, Question, Requirements, Student }
-import ../helpers { day }
+import readiness { Mastery, Mock, Student }
+import ../helpers { School, chose, day, question }
 
 // Unlike in the demo, a topic needs fewer questions than it has, no two settings are equal, and the
 // review list isn't in the course's order.
 test "each figure is printed in its own place" {
   ids = ["s1", "s2", "s3", "t1", "t2", "t3", "t4"]
-  course = Course.new(
-    Ladder { interval_days: [1, 2, 5], fade_days: 7 },
-    Mastery { level: 1, percent: 50 },
-    Requirements { topics: ["towing", "signs"], mock_run: 3, mock_pass_percent: 86 },
-    ids.map(id => {
-      Question { id, topic: if id.starts_with("s") { "signs" } else { "towing" }, answer: "A" }
-    }),
-  )
+  course = School {
+    questions: ids.map(id => question(id, if id.starts_with("s") { "signs" } else { "towing" })),
+    interval_days: [1, 2, 5],
+    mastery: Mastery { level: 1, percent: 50 },
+    required: ["towing", "signs"],
+    mock_run: 3,
+  }.course()
+
   student = Student {
-    answers: [("s1", 3), ("s2", 2), ("t1", 5)].map(((id, on)) => {
-      Answer { on: day(on), question: id, choice: "A" }
-    }),
+    answers: [chose(day(3), "s1"), chose(day(2), "s2"), chose(day(5), "t1")],
     mocks: [Mock { on: day(6), score: 50, out_of: 50 }],
   }
 
