@@ -1,131 +1,32 @@
-// These tests run the real main on a simulated machine.
-import tasks
+// How tests run the command and read its printout. The tests are in tests/, in a file for each
+// subject.
 import server/scenarios { CommandResult, run_command, write_file }
 import ../helpers { day }
 
-const demo_course: [u8] = embed "../../demo/course.json"
-const demo_student: [u8] = embed "../../demo/student.json"
-
-fn with_demo(scene: fn()) {
+// This is for tests of how a file or the command line is written. It runs the real main on a new
+// simulated machine, where the files are named "course" and "student".
+pub fn run_raw(course: [u8], student: [u8], arguments: Str = "course student") -> CommandResult {
+  var ran = CommandResult {}
   scenarios.run(main, autostart: false, () => {
-    write_file("course", demo_course)
-    write_file("student", demo_student)
-    scene()
+    write_file("course", course)
+    write_file("student", student)
+    ran = run_command(arguments)
   })
+
+  ran
 }
 
-fn printed_on(date: Str) -> Text { run_command("course student --on {date}").stdout }
-
-fn refused(message: Str) -> CommandResult {
+pub fn refused(message: Str) -> CommandResult {
   CommandResult { exit_code: 1, stderr: "readiness: {message}\n" }
 }
 
-test "the report says what keeps booking closed, and what to review" with scenarios {
-  expected = """
-    Booking is closed on 2027-01-07.
-    - Mocks passed in a row: 1 (needs 2)
-    - signs: 1 more to master
-    Answers and mocks with a later date, not counted: 3
-
-    Topic         Required  Mastered  Levels 0-3  Status
-    signs         yes       1 of 2    1 0 1 0     1 more to master
-    right of way  yes       2 of 2    0 0 2 0     current
-    towing        no        0 of 1    0 1 0 0     1 more to master
-
-    To review     Topic   Level  Why
-    town-limit    signs   0      answer changed
-    trailer-load  towing  1      3 days overdue
-
-    """
-  with_demo(() => {
-    expect run_command("course student --on 2027-01-07") == CommandResult { stdout: expected }
-  })
+// The lines of the printout, up to the first blank one.
+pub fn verdict(ran: CommandResult) -> List<Text> {
+  expect ran.exit_code == 0 and ran.stderr == ""
+  ran.stdout.cut_text("\n\n").0.lines().map(line => "{line}")
 }
 
-test "the demo course, which instructors copy, lists its topics and lets passes expire" {
-  course = Course.from_json(demo_course)
-  expect course.booking.optional_topics == ["towing"]
-  expect course.booking.mock_valid_days == 30
-}
-
-test "booking opens with practice, and closes with neglect" with scenarios {
-  with_demo(() => {
-    expect printed_on("0000-01-01").contains("never answered")
-    expect printed_on("2027-01-02").contains("Nothing to review.")
-    expect printed_on("2027-01-08").contains("due today")
-    expect printed_on("2027-01-10").starts_with("Booking is open")
-    expect printed_on("2027-01-14").starts_with("Booking is open")
-    expect printed_on("2027-01-15").starts_with("Booking is closed")
-    expect printed_on("9999-12-31").starts_with("Booking is closed")
-  })
-}
-
-test "the mocks alone can keep booking closed" with scenarios {
-  with_demo(() => {
-    expect printed_on("2027-01-04").lines().first_items(3) == [
-      "Booking is closed on 2027-01-04.",
-      "- Mocks passed in a row: 0 (needs 2)",
-      "Answers and mocks with a later date, not counted: 4",
-    ]
-  })
-}
-
-test "a name can't add a line to the report" with scenarios {
-  with_demo(() => {
-    line_count = printed_on("2027-01-07").lines().size
-    name = each("signs", "town-limit")
-    forged = `x\nBooking is open`
-    write_file("course", demo_course.replace(name, forged))
-    write_file("student", demo_student.replace(name, forged))
-    expect printed_on("2027-01-07").lines().size == line_count
-  })
-}
-
-test "a misspelled required topic is named" with scenarios {
-  with_demo(() => {
-    misspelled = demo_course.replace(`["signs"`, `["sings"`)
-    write_file("course", misspelled)
-    expect run_command("course student") == refused(
-      "course: question stop-sign has the topic signs, "
-        + "which isn't in booking.topics or booking.optional_topics"
-    )
-
-    write_file("course", misspelled.replace(`"optional_topics": ["towing"],`, ""))
-    expect printed_on("2027-01-10").contains("\n- sings: no questions in use\n")
-  })
-}
-
-test "bad input is refused, and no verdict is printed" with scenarios {
-  with_demo(() => {
-    expect run_command("x student") == refused(`course: "x": no such file or folder`)
-    expect run_command("course student --on 2027-02-30").exit_code == 2
-
-    write_file("student", demo_student.replace("roundabout", "rondabout"))
-    expect run_command("course student")
-      == refused("student: question rondabout, answered on 2027-01-01, isn't in the course")
-
-    write_file("student", demo_student.replace("47", "51"))
-    expect run_command("course student")
-      == refused(`student: "mocks[2]": out_of must be at least 1, and at least the score`)
-  })
-}
-
-fn printed_size(files: [List<u8>]) -> Int {
-  course = Course.from_json(files[0])
-  report = readiness.assess(course, Student.from_json(files[1]), day(10))
-  printout.render(course, report, day(10)).size
-}
-
-test "a damaged file causes no panic or hang" (is_student: Bool, position: u16, new_byte: u8?) {
-  var files: List<List<u8>> = [copy demo_course, copy demo_student]
-  edit file = files[Int(is_student)]
-  index = Int(position) % file.size
-  if new_byte is some(byte) { file[index] = byte } else { file.truncate(index) }
-  _ = tasks.isolated(
-    limits: tasks.Limits { cpu: :total(1s), memory: 1 << 28 },
-    () => printed_size(files) catch _ { 0 },
-  )
-}
+fn printed_on(date: Str) -> Text { run_command("course student --on {date}").stdout }
 
 // A course that requires "signs" and a run of two, with these further booking fields and questions.
 fn small_course(fields: [Text] = [], questions: [Text] = []) -> Text {
@@ -146,12 +47,6 @@ fn run_with(course: Str, mocks: [Text], on: Str = "2027-01-07") -> CommandResult
   write_file("course", course)
   write_file("student", `{"answers": ` + answers + `, "mocks": [` + mocks.join(",") + `]}`)
   run_command("course student --on {on}")
-}
-
-// The lines of the printout, up to the first blank one.
-fn verdict(ran: CommandResult) -> List<Text> {
-  expect ran.exit_code == 0 and ran.stderr == ""
-  ran.stdout.cut_text("\n\n").0.lines().map(line => "{line}")
 }
 
 test "two passes on one day are a run of one" with scenarios {
@@ -247,13 +142,6 @@ test "what wasn't counted is printed directly under the run" with scenarios {
       "- signs: 1 more to master",
       "Answers and mocks with a later date, not counted: 1",
     ]
-  })
-}
-
-test "a course whose passes are valid for no days is refused" with scenarios {
-  scenarios.run(main, autostart: false, () => {
-    expect run_with(small_course([`"mock_valid_days": 0`]), [])
-      == refused(`course: "booking.mock_valid_days": must be at least one day`)
   })
 }
 
