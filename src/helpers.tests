@@ -1,4 +1,5 @@
 // The dates, questions, answers and courses that tests are built from.
+import json { Json }
 import time { Date }
 import ./course { Course, Requirements }
 import ./ladder { Days, Intervals, Ladder }
@@ -9,6 +10,8 @@ import ./topics { Mastery }
 pub fn day(number: Int) -> Date {
   Date { year: 2027, month: 1, day: 1 }.plus_days(number - 1) else panic("that's a date")
 }
+
+pub fn date(text: Str) -> Date { Date.parse(text) else panic("that's a date") }
 
 pub fn question(take id: Label, take topic: Label = "signs") -> Question {
   Question { id, topic, answer: "A" }
@@ -36,6 +39,23 @@ pub fn School.course(self) -> Course { @course_with(@questions) }
 // The school's course, with these questions in place of its own.
 pub fn School.course_with(self, take bank: List<Question>) -> Course {
   Course.new(@ladder(), @mastery, @booking(), bank)
+}
+
+data CourseFile is Json {
+  ladder: Ladder,
+  mastery: Mastery,
+  booking: Requirements,
+  questions: List<Question>,
+}
+
+// The course as an instructor's file, even if it's one that would be refused.
+pub fn School.file(self) -> Text {
+  json.encode(CourseFile {
+    ladder: @ladder(),
+    mastery: @mastery,
+    booking: @booking(),
+    questions: @questions,
+  })
 }
 
 fn School.ladder(self) -> Ladder {

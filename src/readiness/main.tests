@@ -1,7 +1,20 @@
 // How tests run the command and read its printout. The tests are in tests/, in a file for each
-// subject.
+// subject, and are built from tests/samples.tests and ../helpers.tests.
+import json
 import server/scenarios { CommandResult, run_command, write_file }
-import ../helpers { day }
+import ../helpers { School, day }
+
+// Writes the two files, and runs the command on them.
+pub fn run(
+  school: School,
+  student: Student,
+  on: Date = day(7),
+  plan: Int? = none,
+) -> CommandResult {
+  var arguments = "course student --on {on}"
+  if plan is some(per_day) { arguments.add(" --plan {per_day}") }
+  run_raw(school.file(), json.encode(student), arguments)
+}
 
 // This is for tests of how a file or the command line is written. It runs the real main on a new
 // simulated machine, where the files are named "course" and "student".
@@ -49,144 +62,7 @@ fn run_with(course: Str, mocks: [Text], on: Str = "2027-01-07") -> CommandResult
   run_command("course student --on {on}")
 }
 
-test "two passes on one day are a run of one" with scenarios {
-  scenarios.run(main, autostart: false, () => {
-    expect verdict(run_with(small_course(), [pass("2027-01-06"), pass("2027-01-06")])) == [
-      "Booking is closed on 2027-01-07.",
-      "- Mocks passed in a row: 1 (needs 2)",
-      "- Extra passes on the same day, not counted: 1",
-    ]
-  })
-}
-
-test "neither the order of the mocks nor entering one again opens booking" with scenarios {
-  sat = [pass("2027-01-04"), pass("2027-01-05"), failure("2027-01-05"), pass("2027-01-06")]
-  closed: List<Text> = ["Booking is closed on 2027-01-07.", "- Mocks passed in a row: 1 (needs 2)"]
-  var mocks = List<Text>()
-  for mock in sat { mocks.insert(each(0..=mocks.size), mock) }  // This makes all 24 orders.
-  scenarios.run(main, autostart: false, () => {
-    expect verdict(run_with(small_course(), mocks)) == closed
-    expect run_command("course student --on 2027-01-07 --plan 1").stdout
-      .contains("\nMock passes still missing on that day: 1\n")
-    for again in sat {
-      expect verdict(run_with(small_course(), mocks + [again]))[..2] == closed
-    }
-
-    expect verdict(run_with(small_course(), mocks + [pass("2027-01-07")]))
-      == ["Booking is open on 2027-01-07.", "- Mocks passed in a row: 2 (needs 2)"]
-  })
-}
-
-test "a pass on a failure's day is neither in the run nor an extra pass" with scenarios {
-  (first, last) = (pass("2027-01-04"), pass("2027-01-06"))
-  (passed, failed) = (pass("2027-01-05"), failure("2027-01-05"))
-  mocks = [first, failed, passed, passed, last, last]
-  scenarios.run(main, autostart: false, () => {
-    expect verdict(run_with(small_course(), mocks)) == [
-      "Booking is closed on 2027-01-07.",
-      "- Mocks passed in a row: 1 (needs 2)",
-      "- Extra passes on the same day, not counted: 1",
-    ]
-    expect verdict(run_with(small_course(), mocks, "2027-01-05")) == [
-      "Booking is closed on 2027-01-05.",
-      "- Mocks passed in a row: 0 (needs 2)",
-      "Answers and mocks with a later date, not counted: 2",
-    ]
-    expect verdict(run_with(small_course(), [first, passed, passed, failed, last]))
-      == ["Booking is closed on 2027-01-07.", "- Mocks passed in a row: 1 (needs 2)"]
-  })
-}
-
-test "a pass on a failure's day isn't counted as too old" with scenarios {
-  passes = ["2026-11-02", "2026-11-03", "2027-01-05", "2027-01-06"].map(on => pass(on))
-  mocks = [failure("2026-11-02")] + passes + [failure("2027-01-08")]
-  scenarios.run(main, autostart: false, () => {
-    expect verdict(run_with(small_course([`"mock_valid_days": 30`]), mocks)) == [
-      "Booking is open on 2027-01-07.",
-      "- Mocks passed in a row: 2 (needs 2)",
-      "- Passes too old to count: 1",
-      "Answers and mocks with a later date, not counted: 1",
-    ]
-  })
-}
-
-test "booking closes on the day after a pass last counts" with scenarios {
-  course = small_course([`"mock_valid_days": 30`])
-  mocks = [pass("2026-12-08"), pass("2027-01-06")]
-  scenarios.run(main, autostart: false, () => {
-    expect verdict(run_with(course, mocks))
-      == ["Booking is open on 2027-01-07.", "- Mocks passed in a row: 2 (needs 2)"]
-    expect verdict(run_with(course, mocks, "2027-01-08")) == [
-      "Booking is closed on 2027-01-08.",
-      "- Mocks passed in a row: 1 (needs 2)",
-      "- Passes too old to count: 1",
-    ]
-    expect verdict(run_with(course, mocks + [pass("2027-01-08")], "2027-01-08")) == [
-      "Booking is open on 2027-01-08.",
-      "- Mocks passed in a row: 2 (needs 2)",
-      "- Passes too old to count: 1",
-    ]
-  })
-}
-
-test "what wasn't counted is printed directly under the run" with scenarios {
-  course =
-    small_course([`"mock_valid_days": 30`], [`{"id": "yield", "topic": "signs", "answer": "A"}`])
-  dates = ["2017-03-01", "2017-03-01", "2017-03-02", "2027-01-06", "2027-01-06"]
-  scenarios.run(main, autostart: false, () => {
-    expect verdict(run_with(course, dates.map(on => pass(on)) + [failure("2072-01-07")])) == [
-      "Booking is closed on 2027-01-07.",
-      "- Mocks passed in a row: 1 (needs 2)",
-      "- Passes too old to count: 3",
-      "- Extra passes on the same day, not counted: 1",
-      "- signs: 1 more to master",
-      "Answers and mocks with a later date, not counted: 1",
-    ]
-  })
-}
-
 fn run_of_two() -> List<Text> { [pass("2027-01-05"), pass("2027-01-06")] }
-
-test "a misspelled topic is refused if the course lists its topics" with scenarios {
-  retirement = each("", `, "retired_on": "2027-01-01"`)
-  misspelled = `{"id": "yield", "topic": "sings", "answer": "A"` + retirement + `}`
-  scenarios.run(main, autostart: false, () => {
-    expect run_with(small_course([`"optional_topics": []`], [misspelled]), run_of_two()) == refused(
-      "course: question yield has the topic sings, "
-        + "which isn't in booking.topics or booking.optional_topics"
-    )
-    expect verdict(run_with(small_course([], [misspelled]), run_of_two()))
-      == ["Booking is open on 2027-01-07.", "- Mocks passed in a row: 2 (needs 2)"]
-  })
-}
-
-test "listing the optional topics changes nothing in the printout" with scenarios {
-  trailer = `{"id": "trailer", "topic": "towing", "answer": "A"}`
-  listing = small_course([`"optional_topics": ["first aid", "towing"]`], [trailer])
-  course = each(listing, small_course([], [trailer]))
-  expected = """
-    Booking is open on 2027-01-07.
-    - Mocks passed in a row: 2 (needs 2)
-
-    Topic   Required  Mastered  Levels 0-1  Status
-    signs   yes       1 of 1    0 1         current
-    towing  no        0 of 1    1 0         1 more to master
-
-    To review  Topic   Level  Why
-    trailer    towing  0      never answered
-
-    """
-  scenarios.run(main, autostart: false, () => {
-    expect run_with(course, run_of_two()) == CommandResult { stdout: expected }
-  })
-}
-
-test "a topic that's both required and optional is refused by name" with scenarios {
-  scenarios.run(main, autostart: false, () => {
-    expect run_with(small_course([`"optional_topics": ["signs"]`]), run_of_two())
-      == refused("course: topic signs is in both booking.topics and booking.optional_topics")
-  })
-}
 
 const plan_course = `{"ladder": {"interval_days": [1, 2, 5, 14], "fade_days": 7},`
   + `"mastery": {"level": 2, "percent": 100}, "booking": {"topics": ["signs", "rules"],`
