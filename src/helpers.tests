@@ -3,7 +3,7 @@ import json { Json }
 import time { Date }
 import ./course { Course, Requirements }
 import ./ladder { Days, Intervals, Ladder }
-import ./questions { Answer, Label, Question }
+import ./questions { Answer, Change, Label, Question }
 import ./topics { Mastery }
 
 // Day 1 is 2027-01-01, a Friday.
@@ -32,6 +32,20 @@ pub data School {
   optional_topics: List<Label>? = none,
   mock_run: Size = 2,
   mock_valid_days: Days? = none,
+}
+
+pub fn School.with_change(take self, id: Str, on: Date, take answer: Label) -> School {
+  @questions[@index_of(id)].changes = [Change { on, answer }]
+  self
+}
+
+pub fn School.with_retirement(take self, id: Str, on: Date) -> School {
+  @questions[@index_of(id)].retired_on = on
+  self
+}
+
+fn School.index_of(self, id: Str) -> Int {
+  @questions.find_where(each => each.id == id) else panic("the school has that question")
 }
 
 pub fn School.course(self) -> Course { @course_with(@questions) }

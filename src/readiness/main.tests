@@ -64,200 +64,25 @@ fn run_with(course: Str, mocks: [Text], on: Str = "2027-01-07") -> CommandResult
 
 fn run_of_two() -> List<Text> { [pass("2027-01-05"), pass("2027-01-06")] }
 
-const plan_course = `{"ladder": {"interval_days": [1, 2, 5, 14], "fade_days": 7},`
-  + `"mastery": {"level": 2, "percent": 100}, "booking": {"topics": ["signs", "rules"],`
-  + `"mock_run": 2, "mock_pass_percent": 86, "mock_valid_days": 30},`
-  + `"questions": [{"id": "t1", "topic": "towing", "answer": "A"},`
-  + `{"id": "r1", "topic": "rules", "answer": "A"}, {"id": "r2", "topic": "rules", "answer": "A"},`
-  + `{"id": "s1", "topic": "signs", "answer": "A"}, {"id": "s2", "topic": "signs", "answer": "A"},`
-  + `{"id": "s3", "topic": "signs", "answer": "A"}, {"id": "s4", "topic": "signs", "answer": "A"}]}`
-
-fn changing(course: Str, id: Str, on: Str) -> Text {
-  course.replace(id + `",`, id + `", "changes": [{"on": "` + on + `", "answer": "B"}],`)
-}
-
-fn retiring(course: Str, id: Str, on: Str) -> Text {
-  course.replace(id + `",`, id + `", "retired_on": "` + on + `",`)
-}
-
 fn answer(id: Str, on: Str, choice: Str = "A") -> Text {
   `{"on": "` + on + `", "question": "` + id + `", "choice": "` + choice + `"}`
 }
 
-fn run_plan(
-  per_day: Str,
-  course: Str = plan_course,
-  answers: [Text] = [],
-  mocks: [Text] = [],
-) -> CommandResult {
-  write_file("course", course)
-  write_file(
-    "student",
-    `{"answers": [` + answers.join(",") + `], "mocks": [` + mocks.join(",") + `]}`,
-  )
-  run_command("course student --on 2027-01-07 --plan {per_day}")
-}
-
 // The lines of the printout, from "Plan:" on.
-fn plan_lines(ran: CommandResult) -> List<Text> {
+pub fn plan_lines(ran: CommandResult) -> List<Text> {
   expect ran.exit_code == 0 and ran.stderr == ""
   start = ran.stdout.find_bytes("Plan:") else panic("no plan was printed")
   ran.stdout[start..].lines().map(line => "{line}")
 }
 
-fn planned_ids(ran: CommandResult) -> Text {
+pub fn planned_ids(ran: CommandResult) -> Text {
   rows = ran.stdout.cut_text("\n\nTo study").1 else panic("no question was planned")
   rows.lines()[1..].map(line => line.cut(' ').0).join(" ")
 }
 
-fn current_on(per_day: Int, on: Str) -> Text {
+// The forecast's line, if it finds a day.
+pub fn current_on(per_day: Int, on: Str) -> Text {
   "At {per_day} a day, all answered right, required topics are current on {on}."
-}
-
-test "a plan and a forecast replace the review list" with scenarios {
-  expected = """
-    Booking is closed on 2027-01-07.
-    - Mocks passed in a row: 0 (needs 2)
-    - signs: 4 more to master
-    - rules: 2 more to master
-
-    Topic   Required  Mastered  Levels 0-3  Status
-    signs   yes       0 of 4    4 0 0 0     4 more to master
-    rules   yes       0 of 2    2 0 0 0     2 more to master
-    towing  no        0 of 1    1 0 0 0     1 more to master
-
-    Plan: 4 to do, 0 done, 3 more due.
-    At 4 a day, all answered right, required topics are current on 2027-01-10.
-    Mock passes still missing on that day: 2
-
-    To study  Topic  Level  Why
-    s1        signs  0      never answered
-    r1        rules  0      never answered
-    s2        signs  0      never answered
-    s3        signs  0      never answered
-
-    """
-  scenarios.run(main, autostart: false, () => {
-    expect run_plan("4") == CommandResult { stdout: expected }
-    expect planned_ids(run_plan("10")) == "s1 r1 s2 s3 r2 s4 t1"
-    expect plan_lines(run_plan("10"))[1] == current_on(10, "2027-01-09")
-  })
-}
-
-test "a plan has changed, due, new and well known questions in turn" with scenarios {
-  answers = ["2026-12-12", "2026-12-14", "2026-12-19"].map(on => answer("s1", on)) + [
-    answer("t1", "2026-12-20"),
-    answer("r1", "2026-12-29"),
-    answer("r1", "2026-12-31"),
-    answer("s4", "2027-01-02"),
-    answer("s2", "2027-01-06", "B"),
-  ]
-  scenarios.run(main, autostart: false, () => {
-    expect plan_lines(run_plan("10", changing(plan_course, "s4", "2027-01-06"), answers)) == [
-      "Plan: 7 to do, 0 done, 0 more due.",
-      current_on(10, "2027-01-09"),
-      "Mock passes still missing on that day: 2",
-      "",
-      "To study  Topic   Level  Why",
-      "s4        signs   0      answer changed",
-      "r1        rules   2      2 days overdue",
-      "s2        signs   0      due today",
-      "r2        rules   0      never answered",
-      "s3        signs   0      never answered",
-      "s1        signs   3      5 days overdue",
-      "t1        towing  0      16 days overdue",
-    ]
-  })
-}
-
-test "what's done comes off the day's plan" with scenarios {
-  answers = [answer("r1", "2027-01-06"), answer("s1", "2027-01-07", "B")]
-    + ["s1", "t1", "r1"].map(id => answer(id, "2027-01-07"))
-  scenarios.run(main, autostart: false, () => {
-    ran = run_plan("4", answers: answers)
-    expect plan_lines(ran)[..2]
-      == ["Plan: 2 to do, 2 done, 2 more due.", current_on(4, "2027-01-10")]
-    expect planned_ids(ran) == "s2 s3"
-    expect plan_lines(run_plan("1", answers: answers)) == [
-      "Plan: 0 to do, 2 done, 4 more due.",
-      current_on(1, "2027-01-23"),
-      "Mock passes still missing on that day: 2",
-      "",
-      "Nothing more to study today.",
-    ]
-  })
-}
-
-test "a pass can expire before the forecast day, and later entries play no part" with scenarios {
-  mocks = [pass("2026-12-10"), pass("2027-01-06")]
-  (per_day, on, missing) = each((10, "2027-01-09", 0), (4, "2027-01-10", 1))
-  scenarios.run(main, autostart: false, () => {
-    lines = plan_lines(run_plan("{per_day}", mocks: mocks))
-    expect lines[1..3]
-      == [current_on(per_day, on), "Mock passes still missing on that day: {missing}"]
-
-    wrong = answer("s1", "2027-01-08", "B")
-    later = run_plan("{per_day}", answers: [wrong], mocks: mocks + [pass("2027-01-08")])
-    expect plan_lines(later) == lines
-  })
-}
-
-test "the forecast allows for changes and retirements to come" with scenarios {
-  changed = changing(plan_course, "s4", "2027-01-09")
-  retired = retiring(changed, "s4", "2027-01-10")
-  scenarios.run(main, autostart: false, () => {
-    expect plan_lines(run_plan("10", changed))[1] == current_on(10, "2027-01-11")
-    expect plan_lines(run_plan("10", retired))[1] == current_on(10, "2027-01-10")
-  })
-}
-
-test "no day is found if a required topic runs out of questions first" with scenarios {
-  course = retiring(retiring(plan_course, "r1", "2027-01-09"), "r2", "2027-01-09")
-  scenarios.run(main, autostart: false, () => {
-    ran = run_plan("10", course)
-    expect plan_lines(ran)[..3] == [
-      "Plan: 7 to do, 0 done, 0 more due.",
-      "At 10 a day, all answered right, required topics are not current within 365 days.",
-      "",
-    ]
-    expect planned_ids(ran) == "s1 r1 s2 s3 r2 s4 t1"
-  })
-}
-
-test "a student who may book is forecast for the report's day" with scenarios {
-  answers = ["t1", "r1", "r2", "s1", "s2", "s3", "s4"].flat_map(id => {
-    [answer(id, "2027-01-03"), answer(id, "2027-01-05")]
-  })
-
-  mocks = [pass("2027-01-04"), pass("2027-01-05"), pass("2027-01-06")]
-  scenarios.run(main, autostart: false, () => {
-    ran = run_plan("4", plan_course, answers, mocks)
-    expect verdict(ran)[0] == "Booking is open on 2027-01-07."
-    expect plan_lines(ran) == [
-      "Plan: 0 to do, 0 done, 0 more due.",
-      current_on(4, "2027-01-07"),
-      "Mock passes still missing on that day: 0",
-      "",
-      "Nothing more to study today.",
-    ]
-  })
-}
-
-test "a forecast of the report's own day doesn't open booking" with scenarios {
-  answers = ["r1", "r2", "s1", "s2", "s3", "s4"].map(id => answer(id, "2027-01-05"))
-  scenarios.run(main, autostart: false, () => {
-    ran = run_plan("6", plan_course, answers, run_of_two())
-    expect plan_lines(ran)[1..3]
-      == [current_on(6, "2027-01-07"), "Mock passes still missing on that day: 0"]
-    expect verdict(ran)[0] == "Booking is closed on 2027-01-07."
-  })
-}
-
-test "the questions a day are a whole number of at least 1" with scenarios {
-  per_day = each("0", "-3", "2.5", "many", "")
-  scenarios.run(main, autostart: false, () => {
-    expect run_plan(per_day) is CommandResult { exit_code: 2, stdout: "", .. }
-  })
 }
 
 const holiday_course = `{"ladder": {"interval_days": [1, 2, 5, 14], "fade_days": 7},`

@@ -13,6 +13,8 @@ pub const small_school = School {
   mastery: Mastery { level: 1, percent: 100 },
 }
 
+pub const beginner = Student { answers: [], mocks: [] }
+
 // This student may book at the small school on day 7.
 pub const ready = Student { answers: [chose(day(4), "stop")], mocks: [pass(day(4)), pass(day(5))] }
 
