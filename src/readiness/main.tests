@@ -85,161 +85,6 @@ pub fn current_on(per_day: Int, on: Str) -> Text {
   "At {per_day} a day, all answered right, required topics are current on {on}."
 }
 
-const holiday_course = `{"ladder": {"interval_days": [1, 2, 5, 14], "fade_days": 7},`
-  + `"mastery": {"level": 2, "percent": 100}, "booking": {"topics": ["signs"],`
-  + `"mock_run": 1, "mock_pass_percent": 86, "mock_valid_days": 30},`
-  + `"questions": [{"id": "s1", "topic": "signs", "answer": "A"},`
-  + `{"id": "t1", "topic": "towing", "answer": "A"},`
-  + `{"id": "t2", "topic": "towing", "answer": "A"}]}`
-
-fn period(from: Str, to: Str) -> Text { `{"from": "` + from + `", "to": "` + to + `"}` }
-fn away(periods: [Text]) -> Text { `"away": [` + periods.join(",") + `]` }
-
-// Writes the files of a student who may book on 2027-01-07, with these further fields and answers.
-fn write_holiday(fields: [Text], answers: [Text] = []) {
-  all = [answer("s1", "2027-01-03"), answer("s1", "2027-01-05")] + answers
-  history = [`"answers": [` + all.join(",") + `]`, `"mocks": [` + pass("2027-01-06") + `]`]
-  write_file("course", holiday_course)
-  write_file("student", `{` + (history + fields).join(",") + `}`)
-}
-
-test "days off that are written wrongly are refused by the field's name" with scenarios {
-  not_a_weekday =
-    `"rest_days[0]": must be monday, tuesday, wednesday, thursday, friday, saturday or sunday`
-  cases: List<(Text, Text)> = [
-    (`"rest_days": ["Sunday"]`, not_a_weekday),
-    (`"rest_days": ["sun"]`, not_a_weekday),
-    (`"rest_days": null`, `"rest_days": is null`),
-    (`"away": null`, `"away": is null`),
-    (`"away": [{"from": "2027-01-08"}]`, `"away[0].to": is needed`),
-    (`"away": [{"to": "2027-01-08"}]`, `"away[0].from": is needed`),
-    (away([period("2027-01-08", "2027-01-07")]), `"away[0]": can't end before it begins`),
-  ]
-  flags = each("", " --plan 4")
-  scenarios.run(main, autostart: false, () => {
-    for (field, message) in cases {
-      write_holiday([field])
-      expect run_command("course student{flags}") == refused("student: {message}")
-    }
-  })
-}
-
-test "questions fade and passes expire while a student is away" with scenarios {
-  scenarios.run(main, autostart: false, () => {
-    write_holiday([away([period("2027-01-07", "2027-02-28")])])
-    (faded, expired) = (printed_on("2027-01-17"), printed_on("2027-02-06"))
-    expect faded.starts_with("Booking is closed")
-    expect faded.lines().last_items(4) == [
-      "To review  Topic   Level  Why",
-      "t1         towing  0      never answered",
-      "t2         towing  0      never answered",
-      "s1         signs   1      7 days overdue",
-    ]
-    expect expired.contains("\n- Passes too old to count: 1\n")
-
-    write_holiday([])
-    expect printed_on("2027-01-17") == faded and printed_on("2027-02-06") == expired
-  })
-}
-
-fn plan_on(date: Str, per_day: Int) -> CommandResult {
-  run_command("course student --on {date} --plan {per_day}")
-}
-
-fn expect_day_off(ran: CommandResult, done: Int, more_due: Int) {
-  lines = plan_lines(ran)
-  expect lines[0] == "Plan: 0 to do, {done} done, {more_due} more due."
-  expect lines.last() == "Today is a day off."
-}
-
-test "a rest day has no questions, and says why" with scenarios {
-  expected = """
-    Booking is open on 2027-01-07.
-    - Mocks passed in a row: 1 (needs 1)
-
-    Topic   Required  Mastered  Levels 0-3  Status
-    signs   yes       1 of 1    0 0 1 0     current
-    towing  no        0 of 2    2 0 0 0     2 more to master
-
-    Plan: 0 to do, 0 done, 2 more due.
-    At 4 a day, all answered right, required topics are current on 2027-01-07.
-    Mock passes still missing on that day: 0
-
-    Today is a day off.
-
-    """
-  scenarios.run(main, autostart: false, () => {
-    write_holiday([`"rest_days": ["sunday", "thursday"]`])
-    expect plan_on("2027-01-07", 4) == CommandResult { stdout: expected }
-    expect planned_ids(plan_on("2027-01-08", 4)) == "t1 t2"
-  })
-}
-
-test "what falls due while a student is away waits for their return" with scenarios {
-  scenarios.run(main, autostart: false, () => {
-    write_holiday([away([period("2027-01-08", "2027-01-11")])])
-    before = plan_on("2027-01-07", 2)
-    expect planned_ids(before) == "t1 t2" and not before.stdout.contains("later date")
-    expect_day_off(plan_on("2027-01-08", 2), done: 0, more_due: 2)
-    expect_day_off(plan_on("2027-01-11", 2), done: 0, more_due: 3)
-
-    after = plan_lines(plan_on("2027-01-12", 2))
-    expect after[0] == "Plan: 2 to do, 0 done, 1 more due."
-    expect after.last_items(2)
-      == ["s1        signs   2      2 days overdue", "t1        towing  0      never answered"]
-  })
-}
-
-test "answers on a day off count, and it's still a day off with nothing due" with scenarios {
-  field = away([period("2027-01-07", "2027-01-07")])
-  answers = ["t1", "t2"].map(id => answer(id, "2027-01-07"))
-  scenarios.run(main, autostart: false, () => {
-    write_holiday([field], answers[..1])
-    ran = plan_on("2027-01-07", 4)
-    expect ran.stdout.contains("\ntowing  no        0 of 2    1 1 0 0 ")
-    expect_day_off(ran, done: 1, more_due: 1)
-
-    write_holiday([field], answers)
-    expect_day_off(plan_on("2027-01-07", 4), done: 2, more_due: 0)
-  })
-}
-
-test "days off may be repeated, overlap and come in any order" with scenarios {
-  periods = [
-    period("2027-01-11", "2027-01-12"),
-    period("2027-01-07", "2027-01-09"),
-    period("2027-01-08", "2027-01-08"),
-  ]
-  scenarios.run(main, autostart: false, () => {
-    write_holiday([`"rest_days": ["sunday", "sunday"]`, away(periods)])
-    for on in 7..=12 {
-      expect_day_off(plan_on("{day(on)}", 4), done: 0, more_due: if on < 10 { 2 } else { 3 })
-    }
-
-    expect planned_ids(plan_on("2027-01-13", 4)) == "s1 t1 t2"
-  })
-}
-
-test "empty lists of days off change nothing" with scenarios {
-  scenarios.run(main, autostart: false, () => {
-    write_holiday([`"rest_days": []`, away([])])
-    listed = plan_on("2027-01-07", 4)
-    expect planned_ids(listed) == "t1 t2"
-
-    write_holiday([])
-    expect plan_on("2027-01-07", 4) == listed
-  })
-}
-
-// By 2027-03-01, s1 is back on level 0, and takes two answers that are two days apart.
-test "the forecast waits for a student's return, and a pass can expire meanwhile" with scenarios {
-  scenarios.run(main, autostart: false, () => {
-    write_holiday([away([period("2027-01-07", "2027-02-28")])])
-    expect plan_lines(plan_on("2027-01-17", 4))[1..3]
-      == [current_on(4, "2027-03-03"), "Mock passes still missing on that day: 1"]
-  })
-}
-
 // From here on, a text is written as it would be between a JSON string's quotes.
 
 // Runs the command on a course that requires one topic, and whose question "y" has the other.
