@@ -2,18 +2,18 @@
 import readiness { Mock, Student }
 import server/scenarios
 import ../main { run, verdict }
-import ./samples { booking_is_open, failure, pass, ready, small_school }
+import ./samples { booking_is_open, failure, one_pass_short, pass, ready, small_school }
 import /src/helpers { School, date, day, question }
 
 const expiring = School { ..small_school, mock_valid_days: 30 }
 
-const one_pass_short: List<Text> = [
-  "Booking is closed on 2027-01-07.",
-  "- Mocks passed in a row: 1 (needs 2)",
-]
-
 // A student who has mastered "stop", and has sat just these mocks.
 fn sat(take mocks: List<Mock>) -> Student { Student { ..ready, mocks } }
+
+test "a mock has no least size" with scenarios {
+  mocks = [4, 5].map(on => Mock { on: day(on), score: 1, out_of: 1 })
+  expect verdict(run(small_school, sat(mocks))) == booking_is_open
+}
 
 test "two passes on one day are a run of one" with scenarios {
   expect verdict(run(small_school, sat([pass(day(6)), pass(day(6))]))) == [

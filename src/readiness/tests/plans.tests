@@ -3,7 +3,7 @@ import json
 import readiness { Change, Student }
 import server/scenarios { CommandResult }
 import ../main { current_on, plan_lines, planned_ids, run, run_raw, verdict }
-import ./samples { beginner, pass }
+import ./samples { beginner, pass, ready, small_school }
 import /src/helpers { School, chose, date, day, question }
 
 // The questions aren't in the order of the topic table, so that a plan shows which one it goes by.
@@ -142,8 +142,16 @@ test "a forecast of the report's own day doesn't open booking" with scenarios {
   expect verdict(ran)[0] == "Booking is closed on 2027-01-07."
 }
 
-test "the questions a day are a whole number of at least 1" with scenarios {
-  arguments = "course student --on 2027-01-07 --plan " + each("0", "-3", "2.5", "many", "")
+test "the questions a day are a whole number from 1 to 2^63 - 1" with scenarios {
+  per_day = each("0", "-3", "2.5", "many", "", "9223372036854775808")
+  arguments = "course student --on 2027-01-07 --plan {per_day}"
   ran = run_raw(school.file(), json.encode(beginner), arguments)
   expect ran is CommandResult { exit_code: 2, stdout: "", .. }
+}
+
+test "the largest number a day gives a plan" with scenarios {
+  expect plan_lines(run(small_school, ready, plan: Int.max_value()))[..2] == [
+    "Plan: 0 to do, 0 done, 0 more due.",
+    "At 9223372036854775807 a day, all answered right, required topics are current on 2027-01-07.",
+  ]
 }

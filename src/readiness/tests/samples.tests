@@ -18,7 +18,19 @@ pub const beginner = Student { answers: [], mocks: [] }
 // This student may book at the small school on day 7.
 pub const ready = Student { answers: [chose(day(4), "stop")], mocks: [pass(day(4)), pass(day(5))] }
 
+// The small school's usual verdicts.
 pub const booking_is_open: List<Text> = [
   "Booking is open on 2027-01-07.",
   "- Mocks passed in a row: 2 (needs 2)",
+]
+
+pub const one_pass_short: List<Text> = [
+  "Booking is closed on 2027-01-07.",
+  "- Mocks passed in a row: 1 (needs 2)",
+]
+
+pub const one_question_short: List<Text> = [
+  "Booking is closed on 2027-01-07.",
+  "- Mocks passed in a row: 2 (needs 2)",
+  "- signs: 1 more to master",
 ]

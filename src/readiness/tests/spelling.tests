@@ -3,7 +3,7 @@ import json
 import readiness { Label, Question, Student }
 import server/scenarios
 import ../main { refused, run, run_raw, verdict }
-import ./samples { booking_is_open, ready, small_school }
+import ./samples { booking_is_open, one_question_short, ready, small_school }
 import /src/helpers { School, chose, day, question }
 
 // A course that requires one topic is refused if question "y" has the other, even if y is retired.
@@ -29,11 +29,7 @@ fn expect_right(answer: Label, choice: Label) {
 }
 
 fn expect_wrong(answer: Label, choice: Label) {
-  expect verdict_on_choice(answer, choice) == [
-    "Booking is closed on 2027-01-07.",
-    "- Mocks passed in a row: 2 (needs 2)",
-    "- signs: 1 more to master",
-  ]
+  expect verdict_on_choice(answer, choice) == one_question_short
 }
 
 test "a space makes no difference, except between two digits" with scenarios {

@@ -1,8 +1,8 @@
 // A course's lists of required and optional topics.
-import readiness { Label, Question }
+import readiness { Question }
 import server/scenarios { CommandResult }
 import ../main { refused, run, verdict }
-import ./samples { booking_is_open, ready, small_school }
+import ./samples { beginner, booking_is_open, ready, small_school }
 import /src/helpers { School, day, question }
 
 test "a misspelled topic is refused if the course lists its topics" with scenarios {
@@ -36,4 +36,20 @@ test "listing the optional topics changes nothing in the printout" with scenario
 test "a topic that's both required and optional is refused by name" with scenarios {
   expect run(School { ..small_school, optional_topics: ["signs"] }, ready)
     == refused("course: topic signs is in both booking.topics and booking.optional_topics")
+}
+
+test "a course that requires nothing opens booking for a beginner" with scenarios {
+  expected = """
+    Booking is open on 2027-01-07.
+    - Mocks passed in a row: 0 (needs 0)
+
+    Topic  Required  Mastered  Levels 0-1  Status
+    signs  no        0 of 1    1 0         1 more to master
+
+    To review  Topic  Level  Why
+    stop       signs  0      never answered
+
+    """
+  expect run(School { ..small_school, required: [], mock_run: 0 }, beginner)
+    == CommandResult { stdout: expected }
 }
