@@ -2,11 +2,11 @@
 // `assess` itself claims rule 8 and the topics of rule 2, and Course claims rule 9.
 part proofs/rules, proofs/plans
 
-import time { Date, DayNumber }
+import time { Date }
 import ./course { Course, Requirements }
 import ./days_off
 import ./diary { Evening }
-import ./ladder { Ladder, Recall }
+import ./ladder { Ladder }
 import ./mocks { Mock }
 import ./order
 import ./plans { PerDay }
@@ -196,7 +196,7 @@ pub proof fn neglected_question_fades(
   reported_standing_follows(course, student, later, question, now)
   unanswered_since(question, student.answers, today, later)
   marked_in_order(question, student.answers, today, today)
-  fades_in_time(
+  ladder.neglect_never_helps(
     course.ladder,
     standings.recall_of(course.ladder, question, student.answers, today),
     today.day_number(),

@@ -1,5 +1,109 @@
-// Lemmas about the order in which attempts are replayed.
+// The ladder's lemmas. Those that other modules use come first, and the rest are steps toward them,
+// about the order in which attempts are replayed.
 part of ladder
+
+// Waiting never raises a question, and never takes it off the review list. Once it's due, each
+// `fade_days` takes exactly one level, down to level 0.
+pub proof fn neglect_never_helps(
+  ladder: Ladder,
+  recall: Recall,
+  today: DayNumber,
+  later: DayNumber,
+) {
+  require ladder.holds(recall), today <= later
+
+  spec is_due = ladder.days_overdue(recall, today) is not none
+  spec was = ladder.level(recall, today)
+  spec now = ladder.level(recall, later)
+
+  claim now <= was
+  claim if is_due { ladder.days_overdue(recall, later) is not none }
+  claim if is_due and later == today + ladder.fade_days { now == max(was - 1, 0) }
+  claim if is_due { now <= max(was - (later - today) / ladder.fade_days, 0) }
+}
+
+// An early right answer can be added anywhere in a history, whatever follows it.
+pub proof fn early_right_answer_changes_nothing(
+  ladder: Ladder,
+  above: [Attempt],
+  extra: Attempt,
+  below: [Attempt],
+) {
+  spec so_far = ladder.replayed(leading_up_to(above, extra.day, below))
+
+  require extra.is_right and ladder.days_overdue(so_far, extra.day) is none
+
+  claim ladder.replayed(above + [extra] + below) == ladder.replayed(above + below)
+
+  earlier = by_day(leading_up_to(above, extra.day, below))
+  later = by_day(following(above, extra.day, below))
+  by_day_slots_in(above, extra, below)
+  same_from_then_on(ladder, earlier + [extra], earlier, later)
+}
+
+// The latest answer is the last step, wherever it's listed.
+pub proof fn latest_answer_is_replayed_last(
+  ladder: Ladder,
+  above: [Attempt],
+  extra: Attempt,
+  below: [Attempt],
+) {
+  require above.all(each => each.day <= extra.day), below.all(each => each.day < extra.day)
+
+  claim ladder.replayed(above + [extra] + below)
+    == ladder.after(ladder.replayed(above + below), extra)
+
+  by_day_slots_in(above, extra, below)
+  prove following(above, extra.day, below).size == 0
+  prove by_day(above + [extra] + below) == by_day(above + below) + [extra]
+}
+
+// Any answer, right, wrong or early, leaves the question resting until the next day at least.
+pub proof fn answered_today_is_not_due(ladder: Ladder, attempts: [Attempt], today: DayNumber) {
+  require attempts.all(each => each.day <= today), attempts.any(each => each.day == today)
+  claim ladder.days_overdue(ladder.replayed(attempts), today) is none
+
+  by_day_is_sorted(attempts)
+}
+
+// The attempts that happened before one on `day` that's listed between `above` and `below`.
+pub spec fn leading_up_to(above: [Attempt], day: Int, below: [Attempt]) -> [Attempt] {
+  above.filter(each => each.day <= day) + below.filter(each => each.day < day)
+}
+
+// What `replay` returns, for proofs that compare two histories.
+internal spec fn Ladder.replayed(self, attempts: [Attempt]) -> Recall {
+  claim @holds(result) and (result is :unanswered) == (attempts.size == 0)
+  claim if result is :placed(_, day) { attempts.any(each => each.day == day) }
+
+  @after_each(by_day(attempts))
+}
+
+spec fn Ladder.after_each(self, in_order: [Attempt]) -> Recall {
+  claim @holds(result) and (result is :unanswered) == (in_order.size == 0)
+  claim if result is :placed(_, day) { in_order.any(each => each.day == day) }
+
+  last = in_order.last() else return :unanswered
+  @after(@after_each(in_order[..in_order.size - 1]), last)
+}
+
+// Each attempt in turn goes in just before the first one of a later day.
+spec fn by_day(attempts: [Attempt]) -> [Attempt] {
+  claim result.size == attempts.size and is_permutation(result, attempts)
+
+  last = attempts.last() else return []
+  rest = by_day(attempts[..attempts.size - 1])
+  at = first_after(rest, last.day)
+  rest[..at] + [last] + rest[at..]
+}
+
+spec fn first_after(in_order: [Attempt], day: Int) -> Int {
+  claim 0 <= result <= in_order.size
+  claim every i in 0..result { in_order[i].day <= day }
+  claim result == in_order.size or in_order[result].day > day
+
+  in_order.find_where(each => each.day > day) else in_order.size
+}
 
 proof fn stable_sort_is_by_day(in_order: [Attempt], attempts: [Attempt]) {
   require in_order.sorted((a, b) => a.day < b.day)

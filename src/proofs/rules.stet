@@ -40,15 +40,6 @@ proof fn unanswered_since(question: Question, answers: [Answer], today: Date, la
   }
 }
 
-proof fn fades_in_time(ladder: Ladder, recall: Recall, today: DayNumber, later: DayNumber) {
-  require ladder.holds(recall), today <= later
-  claim ladder.level(recall, later) <= ladder.level(recall, today)
-  claim if ladder.days_overdue(recall, today) is not none {
-    ladder.level(recall, later)
-      <= max(ladder.level(recall, today) - (later - today) / ladder.fade_days, 0)
-  }
-}
-
 proof fn marked_since(question: Question, answers: [Answer], change: Change, today: Date) {
   require question.changes.has(change), change.on <= today
 
