@@ -4,6 +4,8 @@ pub module
 
 must not panic
 
+part src/proofs/readiness
+
 import json { Json }
 import time { Date }
 import ./src/course as courses
@@ -278,23 +280,4 @@ fn count_later(course: Course, student: Student, today: Date) -> Int {
 
   student.answers.count(given => given.on > today and in_use.has(given.question))
     + student.mocks.count(mock => mock.on > today)
-}
-
-proof fn current_topics_were_practised(course: Course, answers: [Answer], today: Date) {
-  spec all = standings.replay(course.ladder, course.questions, answers, today)
-  claim every name in course.booking.topics {
-    if topics.is_current(name, all, course.mastery) {
-      any question in course.questions {
-        question.topic == name
-          and question.is_in_use(today)
-          and answers.any(given => question.counts(given, today))
-      }
-    }
-  }
-
-  // A question only leaves level 0 by an answer that counts.
-  in_use = course.questions.filter(question => question.is_in_use(today))
-  prove every i, question in in_use {
-    if all[i].level > 0 { answers.any(given => question.counts(given, today)) }
-  }
 }

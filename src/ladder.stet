@@ -121,8 +121,7 @@ internal spec fn Ladder.faded(self, level: Int, days: Int) -> Int {
   max(level - max(days - @interval_days[level], 0) / @fade_days, 0)
 }
 
-// The fewest days from a question's first answer to this level. That answer can reach level 1 at
-// once.
+// The fewest days from a first answer to this level. That answer can reach level 1 at once.
 spec fn Ladder.days_to_reach(self, level: Int) -> Int {
   if 1 <= level <= @interval_days.size { @interval_days[1..level].sum() } else { 0 }
 }

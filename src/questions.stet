@@ -99,8 +99,3 @@ internal spec fn Question.marked(self, answers: [Answer], today: Date) -> [Attem
 internal spec fn Question.mark(self, given: Answer) -> Attempt {
   Attempt { day: given.on.day_number(), is_right: @accepts(given.choice, given.on) }
 }
-
-pub proof fn only_own_answers_are_marked(question: Question, answers: [Answer], today: Date) {
-  spec own = answers.filter(given => given.question == question.id)
-  claim question.marked(own, today) == question.marked(answers, today)
-}

@@ -1,4 +1,6 @@
 // Where each question stands on a given day, and which ones to review.
+part proofs/standings
+
 import time { Date }
 import ./ladder { Ladder, Level, Recall, latest_answer_is_replayed_last }
 import ./questions { Answer, Label, Question }
@@ -117,7 +119,7 @@ pub fn replay(ladder: Ladder, bank: [Question], answers: [Answer], today: Date) 
     question.marked(answers.filter(given => given.question == question.id), today)
       == question.marked(answers, today)
   } by {
-    questions.only_own_answers_are_marked(question, answers, today)
+    only_own_answers_are_marked(question, answers, today)
   }
 
   by_question = answers.group_by(given => given.question)
@@ -128,23 +130,6 @@ pub fn replay(ladder: Ladder, bank: [Question], answers: [Answer], today: Date) 
   bank.filter(question => question.is_in_use(today)).map(question => {
     standing(ladder, question, by_question.get(question.id) else [], today)
   })
-}
-
-// An answer that's added today moves its own question one step, and no other.
-pub proof fn one_more_answer(rungs: Ladder, question: Question, answers: [Answer], extra: Answer) {
-  spec before = recall_of(rungs, question, answers, extra.on)
-  claim recall_of(rungs, question, answers + [extra], extra.on)
-    == if extra.question == question.id {
-      rungs.after(before, question.mark(extra))
-    } else {
-      before
-    }
-
-  attempts = question.marked(answers, extra.on)
-  if extra.question == question.id {
-    prove question.marked(answers + [extra], extra.on) == attempts + [question.mark(extra)]
-    latest_answer_is_replayed_last(rungs, attempts, question.mark(extra), [])
-  }
 }
 
 // Lists the weakest first, and on each level the most overdue.

@@ -57,7 +57,7 @@ proof fn own_answers_are_enough(rungs: Ladder, card: Card, answers: [Answer], da
   require card.tracks(rungs, answers.filter(given => given.question == card.question.id), day)
   claim card.tracks(rungs, answers, day)
 
-  questions.only_own_answers_are_marked(card.question, answers, day)
+  standings.only_own_answers_are_marked(card.question, answers, day)
 }
 
 proof fn cards_give_the_standings(

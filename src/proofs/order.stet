@@ -1,5 +1,29 @@
-// Lemmas that lead from sorted ranks to a plan's order.
+// Lemmas about a plan's order, and those that lead to it from sorted ranks.
 part of order
+
+// Once the first question is no longer due, the others keep their order.
+pub proof fn the_rest_keep_their_order(course: Course, all: [Standing], next: [Standing], at: Int) {
+  require positions(course, all) returns _, positions(course, next) returns _
+  require positions(course, all).first() == at, next.size == all.size
+  require every i, each in next {
+    if i == at { each.topic == all[i].topic and each.due is none } else { each == all[i] }
+  }
+
+  claim positions(course, next) == positions(course, all)[1..]
+
+  prove next.map(each => each.topic) == all.map(each => each.topic)
+
+  rows = topics.names(course.booking.topics, all)
+  rest = positions(course, all)[1..]
+  prove every j in 0..rest.size {
+    every i in 0..j { comes_before(course, next, rows, rest[i], rest[j]) }
+  } by {
+    pair_keeps_its_order(course, all, next, rows, at, rest[i], rest[j])
+  }
+
+  prove every i in positions(course, next) { i != at and positions(course, all).has(i) }
+  there_is_one_order(course, next, rows, positions(course, next), rest)
+}
 
 spec fn Rank.describes(self, course: Course, all: [Standing], rows: [Label]) -> Bool {
   opaque

@@ -1,0 +1,24 @@
+// Lemmas about which answers move a question.
+part of standings
+
+// An answer that's added today moves its own question one step, and no other.
+pub proof fn one_more_answer(rungs: Ladder, question: Question, answers: [Answer], extra: Answer) {
+  spec before = recall_of(rungs, question, answers, extra.on)
+  claim recall_of(rungs, question, answers + [extra], extra.on)
+    == if extra.question == question.id {
+      rungs.after(before, question.mark(extra))
+    } else {
+      before
+    }
+
+  attempts = question.marked(answers, extra.on)
+  if extra.question == question.id {
+    prove question.marked(answers + [extra], extra.on) == attempts + [question.mark(extra)]
+    latest_answer_is_replayed_last(rungs, attempts, question.mark(extra), [])
+  }
+}
+
+pub proof fn only_own_answers_are_marked(question: Question, answers: [Answer], today: Date) {
+  spec own = answers.filter(given => given.question == question.id)
+  claim question.marked(own, today) == question.marked(answers, today)
+}
