@@ -58,11 +58,12 @@ pub spec fn follows_plans(
 ) -> Bool {
   every i, evening in evenings {
     evening.on.day_number() == today.day_number() + i
-      and evening.follows_plan(course, answers_before(answers, evenings, i), per_day, off)
+      and evening.follows_plan(course, answers_before_plan(answers, evenings, i), per_day, off)
   }
 }
 
-pub spec fn answers_before(answers: [Answer], evenings: [Evening], i: Int) -> [Answer] {
+// The answers that the plan for `evenings[i]` is made from.
+pub spec fn answers_before_plan(answers: [Answer], evenings: [Evening], i: Int) -> [Answer] {
   if 0 < i <= evenings.size { evenings[i - 1].answers } else { answers }
 }
 

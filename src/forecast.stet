@@ -44,7 +44,7 @@ pub fn first_current_day(
     invariant every evenings: List<Evening> {
       if diary.follows_plans(course, answers, today, per_day, off, evenings)
           and past < evenings.size {
-        is_before_plan(course, cards, done, diary.answers_before(answers, evenings, past), day)
+        is_before_plan(course, cards, done, diary.answers_before_plan(answers, evenings, past), day)
       }
     }
 

@@ -6,7 +6,10 @@ import time { Date }
 import ./course { Course, Requirements }
 import ./days_off
 import ./diary { Evening }
-import ./ladder { Ladder }
+import ./ladder {
+  Ladder, answered_today_is_not_due, early_right_answer_changes_nothing,
+  latest_answer_is_replayed_last, leading_up_to, neglect_never_helps,
+}
 import ./mocks { Mock }
 import ./order
 import ./plans { PerDay }
@@ -98,7 +101,7 @@ pub proof fn early_right_answer_never_helps(
   spec extra = student.answers[at]
 
   require extra.question == question.id, question.accepts(extra.choice, extra.on)
-  require so_far.answers == answers_before(student.answers, at)
+  require so_far.answers == given_before(student.answers, at)
   require reports(course, so_far, extra.on, question, was), was.due is none
   require reports(course, student, today, question, now),
     reports(course, without, today, question, otherwise)
@@ -112,7 +115,7 @@ pub proof fn early_right_answer_never_helps(
 }
 
 // The answers that were given before the one at this index.
-spec fn answers_before(answers: [Answer], at: Int) -> [Answer] {
+spec fn given_before(answers: [Answer], at: Int) -> [Answer] {
   require 0 <= at < answers.size
 
   answers[..at].filter(given => given.on <= answers[at].on)
@@ -196,7 +199,7 @@ pub proof fn neglected_question_fades(
   reported_standing_follows(course, student, later, question, now)
   unanswered_since(question, student.answers, today, later)
   marked_in_order(question, student.answers, today, today)
-  ladder.neglect_never_helps(
+  neglect_never_helps(
     course.ladder,
     standings.recall_of(course.ladder, question, student.answers, today),
     today.day_number(),

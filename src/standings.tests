@@ -1,9 +1,8 @@
 import ./helpers { chose, day, question }
 import ./questions { Change }
 
-const rungs = Ladder { interval_days: [1, 2, 5], fade_days: 10 }
-
 fn on_day_six() -> List<Standing> {
+  ladder = Ladder { interval_days: [1, 2, 5], fade_days: 10 }
   bank = [
     question("resting"),
     question("due"),
@@ -23,7 +22,7 @@ fn on_day_six() -> List<Standing> {
     chose(day(1), "retired", "B"),
     chose(day(4), "missed", "B"),
   ]
-  replay(rungs, bank, answers, day(6))
+  replay(ladder, bank, answers, day(6))
 }
 
 test "each question in use has a level" {

@@ -1,13 +1,13 @@
 // Lemmas that keep the cards in step with a replay of all the student's answers.
 part of forecast
 
-spec fn are_on(rungs: Ladder, cards: [Card]) -> Bool {
-  every card in cards { rungs.holds(card.recall) }
+spec fn are_on(ladder: Ladder, cards: [Card]) -> Bool {
+  every card in cards { ladder.holds(card.recall) }
 }
 
-spec fn Card.tracks(self, rungs: Ladder, answers: [Answer], day: Date) -> Bool {
+spec fn Card.tracks(self, ladder: Ladder, answers: [Answer], day: Date) -> Bool {
   opaque
-  @recall == standings.recall_of(rungs, @question, answers, day)
+  @recall == standings.recall_of(ladder, @question, answers, day)
     and @was_answered == answers.any(given => given.question == @question.id and given.on <= day)
 }
 
@@ -36,12 +36,12 @@ spec fn is_after_plan(course: Course, cards: [Card], evening: Evening) -> Bool {
     and evening.answers.all(given => given.on <= evening.on)
 }
 
-spec fn Card.after_plan(self, rungs: Ladder, planned: [Standing], day: Date) -> Card {
-  if not rungs.holds(@recall) or not planned.any(each => each.question == @question.id) {
+spec fn Card.after_plan(self, ladder: Ladder, planned: [Standing], day: Date) -> Card {
+  if not ladder.holds(@recall) or not planned.any(each => each.question == @question.id) {
     return self
   }
 
-  recall = rungs.after(@recall, Attempt { day: day.day_number(), is_right: true })
+  recall = ladder.after(@recall, Attempt { day: day.day_number(), is_right: true })
   Card { ..self, recall, was_answered: true }
 }
 
@@ -53,9 +53,9 @@ spec fn Card.after_changes(self, day: Date) -> Card {
   }
 }
 
-proof fn own_answers_are_enough(rungs: Ladder, card: Card, answers: [Answer], day: Date) {
-  require card.tracks(rungs, answers.filter(given => given.question == card.question.id), day)
-  claim card.tracks(rungs, answers, day)
+proof fn own_answers_are_enough(ladder: Ladder, card: Card, answers: [Answer], day: Date) {
+  require card.tracks(ladder, answers.filter(given => given.question == card.question.id), day)
+  claim card.tracks(ladder, answers, day)
 
   standings.only_own_answers_are_marked(card.question, answers, day)
 }
@@ -81,7 +81,7 @@ proof fn cards_give_the_standings(
 
 // A second right answer on one day is early, so only the first is a step.
 proof fn right_answers_are_one_step(
-  rungs: Ladder,
+  ladder: Ladder,
   question: Question,
   so_far: [Answer],
   added: [Answer],
@@ -90,18 +90,18 @@ proof fn right_answers_are_one_step(
   require added.all(given => given.on == day)
   require added.all(given => given.question != question.id or question.accepts(given.choice, day))
 
-  spec before = standings.recall_of(rungs, question, so_far, day)
-  claim standings.recall_of(rungs, question, so_far + added, day)
+  spec before = standings.recall_of(ladder, question, so_far, day)
+  claim standings.recall_of(ladder, question, so_far + added, day)
     == if added.any(given => given.question == question.id) {
-      rungs.after(before, Attempt { day: day.day_number(), is_right: true })
+      ladder.after(before, Attempt { day: day.day_number(), is_right: true })
     } else {
       before
     }
 
   if added.last() is some(last) {
     rest = added[..added.size - 1]
-    right_answers_are_one_step(rungs, question, so_far, rest, day)
-    standings.one_more_answer(rungs, question, so_far + rest, last)
+    right_answers_are_one_step(ladder, question, so_far, rest, day)
+    standings.one_more_answer(ladder, question, so_far + rest, last)
   }
 }
 
@@ -148,12 +148,12 @@ proof fn cards_track_the_plan(
   }
 }
 
-proof fn card_tracks_the_night(rungs: Ladder, card: Card, evening: Evening, day: Date) {
-  require card.tracks(rungs, evening.answers, evening.on),
+proof fn card_tracks_the_night(ladder: Ladder, card: Card, evening: Evening, day: Date) {
+  require card.tracks(ladder, evening.answers, evening.on),
     day.day_number() == evening.on.day_number() + 1
   require evening.answers.all(given => given.on <= evening.on)
 
-  claim card.after_changes(day).tracks(rungs, evening.answers, day)
+  claim card.after_changes(day).tracks(ladder, evening.answers, day)
 
   question = card.question
   prove evening.on < day

@@ -35,20 +35,20 @@ proof fn answer_settles_one_standing(
   }
 }
 
-proof fn due_since_morning(rungs: Ladder, question: Question, answers: [Answer], today: Date) {
-  spec recall = standings.recall_of(rungs, question, answers, today)
+proof fn due_since_morning(ladder: Ladder, question: Question, answers: [Answer], today: Date) {
+  spec recall = standings.recall_of(ladder, question, answers, today)
 
-  require rungs.days_overdue(recall, today.day_number()) is not none
+  require ladder.days_overdue(recall, today.day_number()) is not none
 
   claim not answers.any(given => given.question == question.id and given.on == today)
-  claim standings.recall_of(rungs, question, answers.filter(given => given.on < today), today)
+  claim standings.recall_of(ladder, question, answers.filter(given => given.on < today), today)
     == recall
 
   if answers.first_where(given => given.question == question.id and given.on == today)
       is some(latest) {
     // An answer from today would be one of its attempts, and would have left it resting.
     prove question.marked(answers, today).has(question.mark(latest))
-    ladder.answered_today_is_not_due(rungs, question.marked(answers, today), today.day_number())
+    answered_today_is_not_due(ladder, question.marked(answers, today), today.day_number())
   }
 
   filter_twice(answers, given => given.on < today, given => question.counts(given, today))

@@ -114,7 +114,7 @@ proof fn marked_in_order(question: Question, answers: [Answer], day: Date, today
 }
 
 proof fn latest_is_the_last_step(
-  rungs: Ladder,
+  ladder: Ladder,
   question: Question,
   answers: [Answer],
   at: Int,
@@ -131,8 +131,8 @@ proof fn latest_is_the_last_step(
     }
   }
 
-  claim standings.recall_of(rungs, question, answers, today) == rungs.after(
-    standings.recall_of(rungs, question, answers.without(at), latest.on),
+  claim standings.recall_of(ladder, question, answers, today) == ladder.after(
+    standings.recall_of(ladder, question, answers.without(at), latest.on),
     question.mark(latest),
   )
 
@@ -140,8 +140,8 @@ proof fn latest_is_the_last_step(
   unanswered_since(question, answers.without(at), latest.on, today)
   marked_in_order(question, answers[..at], latest.on, today)
   marked_in_order(question, answers[at + 1..], latest.on, today)
-  ladder.latest_answer_is_replayed_last(
-    rungs,
+  latest_answer_is_replayed_last(
+    ladder,
     question.marked(answers[..at], today),
     question.mark(latest),
     question.marked(answers[at + 1..], today),
@@ -169,7 +169,7 @@ proof fn marked_until(question: Question, answers: [Answer], day: Date, today: D
 }
 
 proof fn early_right_is_no_step(
-  rungs: Ladder,
+  ladder: Ladder,
   question: Question,
   answers: [Answer],
   at: Int,
@@ -178,16 +178,16 @@ proof fn early_right_is_no_step(
   require 0 <= at < answers.size
 
   spec extra = answers[at]
-  spec so_far = standings.recall_of(rungs, question, answers_before(answers, at), extra.on)
+  spec so_far = standings.recall_of(ladder, question, given_before(answers, at), extra.on)
 
   require extra.question == question.id, question.accepts(extra.choice, extra.on)
-  require rungs.days_overdue(so_far, extra.on.day_number()) is none
+  require ladder.days_overdue(so_far, extra.on.day_number()) is none
 
-  claim standings.recall_of(rungs, question, answers, today)
-    == standings.recall_of(rungs, question, answers.without(at), today)
+  claim standings.recall_of(ladder, question, answers, today)
+    == standings.recall_of(ladder, question, answers.without(at), today)
   claim answers.without(at).any(given => given.question == question.id and given.on <= extra.on)
 
-  prove answers_before(answers, at).any(given => question.counts(given, extra.on))
+  prove given_before(answers, at).any(given => question.counts(given, extra.on))
   marked_around(question, answers, at, today)
   if question.counts(extra, today) {
     above = question.marked(answers[..at], today)
@@ -200,9 +200,9 @@ proof fn early_right_is_no_step(
       answers[at + 1..].filter(given => given.on < extra.on),
       extra.on,
     )
-    prove question.marked(answers_before(answers, at), extra.on)
-      == ladder.leading_up_to(above, extra.on.day_number(), below)
-    ladder.early_right_answer_changes_nothing(rungs, above, question.mark(extra), below)
+    prove question.marked(given_before(answers, at), extra.on)
+      == leading_up_to(above, extra.on.day_number(), below)
+    early_right_answer_changes_nothing(ladder, above, question.mark(extra), below)
   }
 }
 

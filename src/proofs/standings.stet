@@ -2,11 +2,11 @@
 part of standings
 
 // An answer that's added today moves its own question one step, and no other.
-pub proof fn one_more_answer(rungs: Ladder, question: Question, answers: [Answer], extra: Answer) {
-  spec before = recall_of(rungs, question, answers, extra.on)
-  claim recall_of(rungs, question, answers + [extra], extra.on)
+pub proof fn one_more_answer(ladder: Ladder, question: Question, answers: [Answer], extra: Answer) {
+  spec before = recall_of(ladder, question, answers, extra.on)
+  claim recall_of(ladder, question, answers + [extra], extra.on)
     == if extra.question == question.id {
-      rungs.after(before, question.mark(extra))
+      ladder.after(before, question.mark(extra))
     } else {
       before
     }
@@ -14,7 +14,7 @@ pub proof fn one_more_answer(rungs: Ladder, question: Question, answers: [Answer
   attempts = question.marked(answers, extra.on)
   if extra.question == question.id {
     prove question.marked(answers + [extra], extra.on) == attempts + [question.mark(extra)]
-    latest_answer_is_replayed_last(rungs, attempts, question.mark(extra), [])
+    latest_answer_is_replayed_last(ladder, attempts, question.mark(extra), [])
   }
 }
 
