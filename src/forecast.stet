@@ -6,18 +6,15 @@ import time { Date }
 import ./course { Course }
 import ./days_off { DaysOff }
 import ./diary { Evening }
-import ./ladder { Attempt, Ladder, Recall }
+import ./ladder { Attempt, Ladder }
 import ./plans { PerDay }
 import ./questions { Answer, Question }
-import ./standings { Standing }
+import ./standings { Card, Standing }
 import ./topics
 
 pub const horizon_days = 365
 
-// All that a question's answers have left behind. Carrying this from one day to the next saves
-// replaying the whole history for each.
-data Card { question: Question, recall: Recall, was_answered: Bool }
-
+// Carrying the cards from one day to the next saves replaying the whole history for each day.
 pub fn first_current_day(
   course: Course,
   answers: [Answer],
@@ -35,7 +32,7 @@ pub fn first_current_day(
     }
   }
 
-  var cards = deal(course, answers, today)
+  var cards = standings.deal(course.ladder, course.questions, answers, today)
   var done = plans.done(course, answers, today)
   var day = today
   for past in 0..horizon_days + 1 {
@@ -70,38 +67,6 @@ pub fn first_current_day(
   }
 
   none
-}
-
-// One card for each question in use.
-fn deal(course: Course, answers: [Answer], today: Date) -> List<Card> {
-  claim are_on(course.ladder, result)
-  claim all_track(course, result, answers, today)
-
-  by_question = answers.group_by(given => given.question)
-  prove every question in course.questions {
-    (by_question.get(question.id) else []) == answers.filter(given => given.question == question.id)
-  }
-
-  cards = course.questions.filter(question => question.is_in_use(today)).map(question => {
-    card_for(course.ladder, question, by_question.get(question.id) else [], today)
-  })
-
-  prove every card in cards { card.tracks(course.ladder, answers, today) } by {
-    own_answers_are_enough(course.ladder, card, answers, today)
-  }
-
-  cards
-}
-
-fn card_for(ladder: Ladder, question: Question, answers: [Answer], today: Date) -> Card {
-  claim result.question == question and ladder.holds(result.recall)
-  claim result.tracks(ladder, answers, today)
-
-  Card {
-    question,
-    recall: ladder.replay(question.attempts(answers, today)),
-    was_answered: answers.any(given => given.question == question.id and given.on <= today),
-  }
 }
 
 // Answers what's left of the day's plan, and returns whether every required topic is then current.
@@ -151,19 +116,15 @@ fn study(
 fn standings_of(ladder: Ladder, cards: [Card], day: Date) -> List<Standing> {
   proved require are_on(ladder, cards)
   claim result.size == cards.size and result.all(each => each.level <= ladder.top())
-  claim every i, card in cards {
-    result[i].shows(ladder, card.question, card.recall, card.was_answered, day)
-  }
+  claim every i, card in cards { result[i].shows(ladder, card, day) }
 
-  cards.map(
-    card => standings.from_recall(ladder, card.question, card.recall, card.was_answered, day)
-  )
+  cards.map(card => card.standing(ladder, day))
 }
 
 fn answer_right(ladder: Ladder, edit cards: List<Card>, planned: [Standing], day: Date) {
   proved require are_on(ladder, cards)
   claim are_on(ladder, cards)
-  claim cards == (old cards).map(card => card.after_plan(ladder, planned, day))
+  claim cards == (old cards).map(card => after_plan(card, ladder, planned, day))
 
   ids = Set.of(planned.map(each => each.question))
   prove every card in cards {
@@ -180,8 +141,9 @@ fn answer_right(ladder: Ladder, edit cards: List<Card>, planned: [Standing], day
 
 // The day's retirements and changes take effect.
 fn begin_day(edit cards: List<Card>, day: Date) {
-  claim cards
-    == (old cards).filter(card => card.question.is_in_use(day)).map(card => card.after_changes(day))
+  claim cards == (old cards)
+    .filter(card => card.question.is_in_use(day))
+    .map(card => after_changes(card, day))
 
   cards.retain(card => card.question.is_in_use(day))
   for edit card in cards {

@@ -238,6 +238,10 @@ pub proof fn answers_before_a_change_count_for_nothing(
   reported_standing_follows(course, other, today, question, others)
   marked_since(question, one.answers, change, today)
   marked_since(question, other.answers, change, today)
+
+  // With no answer since the change, there's nothing to replay.
+  since = answers_since(one.answers, question, change.on)
+  prove if since.all(given => given.on > today) { question.marked(since, today).size == 0 }
 }
 
 spec fn answers_since(answers: [Answer], question: Question, day: Date) -> [Answer] {

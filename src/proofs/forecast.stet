@@ -5,12 +5,6 @@ spec fn are_on(ladder: Ladder, cards: [Card]) -> Bool {
   every card in cards { ladder.holds(card.recall) }
 }
 
-spec fn Card.tracks(self, ladder: Ladder, answers: [Answer], day: Date) -> Bool {
-  opaque
-  @recall == standings.recall_of(ladder, @question, answers, day)
-    and @was_answered == answers.any(given => given.question == @question.id and given.on <= day)
-}
-
 spec fn all_track(course: Course, cards: [Card], answers: [Answer], day: Date) -> Bool {
   opaque
   cards.map(card => card.question) == course.questions.filter(each => each.is_in_use(day))
@@ -36,28 +30,21 @@ spec fn is_after_plan(course: Course, cards: [Card], evening: Evening) -> Bool {
     and evening.answers.all(given => given.on <= evening.on)
 }
 
-spec fn Card.after_plan(self, ladder: Ladder, planned: [Standing], day: Date) -> Card {
-  if not ladder.holds(@recall) or not planned.any(each => each.question == @question.id) {
-    return self
+spec fn after_plan(card: Card, ladder: Ladder, planned: [Standing], day: Date) -> Card {
+  if not ladder.holds(card.recall) or not planned.any(each => each.question == card.question.id) {
+    return card
   }
 
-  recall = ladder.after(@recall, Attempt { day: day.day_number(), is_right: true })
-  Card { ..self, recall, was_answered: true }
+  recall = ladder.after(card.recall, Attempt { day: day.day_number(), is_right: true })
+  Card { ..card, recall, was_answered: true }
 }
 
-spec fn Card.after_changes(self, day: Date) -> Card {
-  if @question.changes.any(change => change.on == day) {
-    Card { ..self, recall: :unanswered }
+spec fn after_changes(card: Card, day: Date) -> Card {
+  if card.question.changes.any(change => change.on == day) {
+    Card { ..card, recall: :unanswered }
   } else {
-    self
+    card
   }
-}
-
-proof fn own_answers_are_enough(ladder: Ladder, card: Card, answers: [Answer], day: Date) {
-  require card.tracks(ladder, answers.filter(given => given.question == card.question.id), day)
-  claim card.tracks(ladder, answers, day)
-
-  standings.only_own_answers_are_marked(card.question, answers, day)
 }
 
 proof fn cards_give_the_standings(
@@ -70,9 +57,7 @@ proof fn cards_give_the_standings(
   require are_on(course.ladder, cards),
     all_track(course, cards, answers, day),
     shown.size == cards.size
-  require every i, card in cards {
-    shown[i].shows(course.ladder, card.question, card.recall, card.was_answered, day)
-  }
+  require every i, card in cards { shown[i].shows(course.ladder, card, day) }
 
   claim if standings.replay(course.ladder, course.questions, answers, day) returns all {
     all == shown
@@ -120,7 +105,7 @@ proof fn card_tracks_the_plan(
   require course.questions.has(card.question), card.tracks(course.ladder, before, evening.on)
   require evening.carries_out(course, before, planned)
 
-  claim card.after_plan(course.ladder, planned, evening.on)
+  claim after_plan(card, course.ladder, planned, evening.on)
     .tracks(course.ladder, evening.answers, evening.on)
 
   so_far = before.filter(given => given.on <= evening.on)
@@ -139,7 +124,7 @@ proof fn cards_track_the_plan(
   evening: Evening,
 ) {
   require all_track(course, cards, before, evening.on), evening.carries_out(course, before, planned)
-  require studied == cards.map(card => card.after_plan(course.ladder, planned, evening.on))
+  require studied == cards.map(card => after_plan(card, course.ladder, planned, evening.on))
 
   claim is_after_plan(course, studied, evening)
 
@@ -153,7 +138,7 @@ proof fn card_tracks_the_night(ladder: Ladder, card: Card, evening: Evening, day
     day.day_number() == evening.on.day_number() + 1
   require evening.answers.all(given => given.on <= evening.on)
 
-  claim card.after_changes(day).tracks(ladder, evening.answers, day)
+  claim after_changes(card, day).tracks(ladder, evening.answers, day)
 
   question = card.question
   prove evening.on < day
@@ -188,7 +173,7 @@ proof fn cards_track_the_night(
   spec kept = cards.filter(card => card.question.is_in_use(day))
 
   require is_after_plan(course, cards, evening), day.day_number() == evening.on.day_number() + 1
-  require next == kept.map(card => card.after_changes(day))
+  require next == kept.map(card => after_changes(card, day))
 
   claim is_before_plan(course, next, 0, evening.answers, day)
 

@@ -18,7 +18,14 @@ pub proof fn one_more_answer(ladder: Ladder, question: Question, answers: [Answe
   }
 }
 
-pub proof fn only_own_answers_are_marked(question: Question, answers: [Answer], today: Date) {
+proof fn only_own_answers_are_marked(question: Question, answers: [Answer], today: Date) {
   spec own = answers.filter(given => given.question == question.id)
   claim question.marked(own, today) == question.marked(answers, today)
+}
+
+proof fn own_answers_are_enough(ladder: Ladder, card: Card, answers: [Answer], today: Date) {
+  spec own = answers.filter(given => given.question == card.question.id)
+  claim card.tracks(ladder, own, today) == card.tracks(ladder, answers, today)
+
+  only_own_answers_are_marked(card.question, answers, today)
 }
