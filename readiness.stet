@@ -104,31 +104,20 @@ pub fn assess(course: Course, student: Student, today: Date) -> Report fails Unk
   claim succeeds
     == student.answers.all(given => course.questions.any(each => each.id == given.question))
 
-  claim if succeeds {
-    result.standings == standings.replay(course.ladder, course.questions, student.answers, today)
-  }
-
-  spec passes = mocks.current_run(
-    student.mocks, course.booking.mock_pass_percent, course.booking.mock_valid_days, today,
-  )
-  claim if succeeds {
-    result.mock_run == passes.days.size
-      and result.passes_too_old == passes.too_old
-      and result.passes_same_day == passes.same_day
-  }
-
-  // Every pass since the latest failure is accounted for.
-  claim if succeeds {
-    result.mock_run + result.passes_too_old + result.passes_same_day
-      == mocks.passes_since_failure(student.mocks, course.booking.mock_pass_percent, today).size
-  }
-
-  // Booking opens exactly when every required topic is current and the run of mocks is long enough.
+  // Booking opens exactly when the run of mocks is long enough and every required topic is current.
   claim if succeeds {
     result.may_book
       == (result.mock_run >= course.booking.mock_run and every name in course.booking.topics {
-        topics.is_current(name, result.standings, course.mastery)
+        result.topics.any(topic => topic.name == name and topic.is_current)
       })
+  }
+
+  // Every required topic is listed, and whether a topic is current goes by its questions' levels.
+  claim if succeeds {
+    course.booking.topics.all(name => result.topics.any(topic => topic.name == name))
+      and every topic in result.topics {
+        topic.is_current == topics.is_current(topic.name, result.standings, course.mastery)
+      }
   }
 
   // Nobody pays for the test without having practised a question in use from each required topic.
@@ -142,36 +131,19 @@ pub fn assess(course: Course, student: Student, today: Date) -> Report fails Unk
     }
   }
 
-  // The topics are the required ones and those with a question in use, each summed up once.
+  // Every pass since the latest failure is accounted for.
   claim if succeeds {
-    result.topics.map(topic => topic.name) == topics.names(course.booking.topics, result.standings)
-      and every topic in result.topics {
-        topic == topics.summarize(topic.name, result.standings, course.ladder.top(), course.mastery)
-      }
-  }
-
-  claim if succeeds {
-    every name in course.booking.topics {
-      result.topics.any(topic => topic.name == name and topic.is_current)
-        == topics.is_current(name, result.standings, course.mastery)
-    }
-  }
-
-  // The verdict never disagrees with the topics that are shown beside it.
-  claim if succeeds {
-    result.may_book
-      == (result.mock_run >= course.booking.mock_run and every name in course.booking.topics {
-        result.topics.any(topic => topic.name == name and topic.is_current)
-      })
+    result.mock_run + result.passes_too_old + result.passes_same_day
+      == mocks.passes_since_failure(student.mocks, course.booking.mock_pass_percent, today).size
   }
 
   // The review list has each due question once, and nothing else.
   claim if succeeds {
-    result.review == standings.review_list(result.standings)
-      and is_permutation(result.review, result.standings.filter(each => each.due is not none))
+    is_permutation(result.review, result.standings.filter(each => each.due is not none))
   }
 
-  claim if succeeds { result.dated_later == count_later(course, student, today) }
+  // Those were promises to a caller. This one is a step for src/rules.stet, which proves the rest.
+  claim if succeeds { result.is_built_from(course, student, today) }
 
   // Skipping such an answer could hide a wrong one behind a mistyped id.
   if first_unknown(course, student.answers) is some(unknown) { fail unknown }

@@ -30,7 +30,6 @@ pub fn Mock.is_too_old(self, valid_days: Days?, today: Date) -> Bool {
 
 // Mocks have no time of day, so a pass is since a failure only if it's dated on a later day.
 pub fn passes_since_failure(mocks: [Mock], pass_percent: Percent, today: Date) -> List<Mock> {
-  claim every pass in result { pass.passes(pass_percent) }
   claim result == mocks.filter(pass => {
     pass.on <= today
       and not mocks.any(mock => pass.on <= mock.on <= today and not mock.passes(pass_percent))
