@@ -47,6 +47,9 @@ fn with_one_i(text: Str) -> Text {
   kept
 }
 
+// NFD sorts a letter's marks by their combining class, so one of a lower class, such as a dot
+// below, ends up between an İ's i and its dot. `unicode` doesn't give the class, so this writes the
+// mark after the dot, and sees whether NFD swaps them.
 fn goes_before_the_dot(char: Char) -> Bool {
   is_mark(char) and unicode.nfd("{dot_above}{char}") == "{char}{dot_above}"
 }
@@ -55,7 +58,7 @@ fn goes_before_the_dot(char: Char) -> Bool {
 fn without_greek_accents(text: Str) -> Text {
   var kept = "", base: Char = ' '
   for char in text.chars {
-    if char is '\u{300}'..='\u{36f}' and is_greek_letter(base) { continue }
+    if is_accent(char) and is_greek_letter(base) { continue }
     if not is_mark(char) { base = char }
     kept.push_char(char)
   }
@@ -67,6 +70,11 @@ fn is_greek_letter(char: Char) -> Bool {
   unicode.script(char) == :greek and unicode.is_letter(char)
 }
 
+// This is Unicode's block of Combining Diacritical Marks, which has every Greek accent and
+// breathing. Other marks, such as an enclosing circle, count even on a Greek letter.
+fn is_accent(char: Char) -> Bool { char is '\u{300}'..='\u{36f}' }
+
+// A mark of any kind is on the character before it, and so is an accent that follows the mark.
 fn is_mark(char: Char) -> Bool {
   unicode.category(char) is :nonspacing_mark | :spacing_mark | :enclosing_mark
 }

@@ -50,7 +50,9 @@ test "an iota subscript is an iota, and not an accent" {
 }
 
 // Evens out only case, the width of a gap, Unicode's invisible characters and how an accent is
-// encoded.
+// encoded. That's the part of the rule that `unicode` does by itself, with none of `key`'s loops,
+// so the next two tests use it to check those loops from both sides. They must never part texts
+// that this joins, and may change a character further only where README.md says so.
 fn plainly(text: Str) -> Text {
   visible = Text.from_chars(text.char_list().filter(char => not unicode.is_default_ignorable(char)))
   unicode.fold_simple(unicode.nfd(unicode.words(visible).join(" ")))
