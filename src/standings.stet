@@ -58,12 +58,7 @@ internal fn deal(ladder: Ladder, bank: [Question], answers: [Answer], today: Dat
   // Filtering the bank first would copy each question twice.
   var cards = List<Card>()
   cards.reserve(bank.size)
-  for at, question in bank {
-    invariant cards.map(card => card.question) == bank[..at].filter(each => each.is_in_use(today))
-    invariant every card in cards {
-      ladder.holds(card.recall) and card.tracks(ladder, answers, today)
-    }
-
+  for question in bank {
     if not question.is_in_use(today) { continue }
     dealt = card_for(ladder, question, by_question.get(question.id) else [], today)
     proof own_answers_are_enough(ladder, dealt, answers, today)

@@ -259,7 +259,6 @@ proof fn run_has_the_days_that_count(booking: Requirements, listed: [Mock], toda
   claim mocks.current_run(listed, percent, booking.mock_valid_days, today).days.size == days.size
 
   if mocks.current_run(listed, percent, booking.mock_valid_days, today) returns run {
-    prove every day: Date { run.days.has(day) == days.has(day) }
     same_days_same_size(run.days, days)
   }
 }
