@@ -74,7 +74,7 @@ fn is_greek_letter(char: Char) -> Bool {
 // breathing. Other marks, such as an enclosing circle, count even on a Greek letter.
 fn is_accent(char: Char) -> Bool { char is '\u{300}'..='\u{36f}' }
 
-// A mark of any kind is on the character before it, and so is an accent that follows the mark.
+// This is wider than `is_accent`, so that an accent which follows any mark is still on its letter.
 fn is_mark(char: Char) -> Bool {
   unicode.category(char) is :nonspacing_mark | :spacing_mark | :enclosing_mark
 }
