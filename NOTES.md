@@ -27,36 +27,34 @@ None.
     choices and compares questions' topics.
 
 ## Other rules
-- An early right answer changes nothing: it neither restarts the interval nor puts off fading.
-- A mistake may leave a student better off later, since right answers that would have been early
-  then count.
-- A topic is current when the instructor's percentage of its questions are on the instructor's level
-  or higher, after fading, even while reviews are overdue.
-- A required topic with no questions in use keeps booking closed.
-- A mock is only a score, out of any total from 1 up. It moves no question and is never marked again.
-- Every failure ends the run, however old.
-- A pass that's too old is counted only as that, even if it shares its day with another.
-- `booking.optional_topics` changes nothing in a report. A name may be repeated in it, and is in both
-  lists only if it's written exactly as in `booking.topics`.
-- A null for `booking.mock_valid_days` or `booking.optional_topics` is refused. Leave the field out.
+Questions and mocks:
+- A mistake may leave a student better off later, since right answers that would have been early then count.
+- A change takes effect as its day begins, so an answer on that day is marked against the new answer, and
+  makes the question done. It resets the question even if it keeps the same letter, since that option may have
+  been reworded.
+- A question has no starting date, so one that's added counts in reports on earlier days too.
+- A mock is only a score. It moves no question and is never marked again.
+- Nothing is rounded up to a pass mark or a mastery percentage.
+
+What a file may hold:
+- An unknown field is refused, and so is a null for `mock_valid_days`, `optional_topics`, `rest_days` or `away`.
+- The mastery level, `mock_valid_days` and a mock's total are each at least 1.
 - Ids, topics, answers and choices may not be empty, or begin or end with any kind of space.
+- A question's changes are listed oldest first, on different dates.
+- A name may be repeated in `optional_topics`.
+- A weekday is written in full, in lower-case English. A period away needs both dates, and can't end before it
+  begins.
+- The lists of days off may be empty or in any order, and may repeat or overlap. All seven weekdays may be rest
+  days, and a period may be of any length, past or future.
+
+Texts:
+- Between two decimal digits of any script, what counts is whether there's a space, and not how many or which.
 - A Greek iota subscript reads as the letter ι. An accent that's parted from it by a space or a control
   character is on that ι, and so is ignored.
-- An answer to a question that the course lacks is refused, so retire a question instead of deleting it.
-- An unknown field, a repeated question id and a mastery level of 0 or above the top are refused.
-- A question's changes are listed oldest first, on different dates. Each one resets it, even if it
-  keeps the same letter, since that option may have been reworded.
-- An answer given on the day of a change is marked against the new answer.
-- A question has no starting date, so one that's added counts in reports on earlier days too.
-- Answers and mocks dated after the report's day are left out and counted, failed mocks too.
-- Nothing is rounded up to a pass mark or a mastery percentage.
-- A course may require no topics, or a run of no mocks.
-- The review list has every due question, required or not: lowest level first, then most overdue,
-  then in the course's order.
-- A change takes effect as its day begins, so a question that's answered on that day is done.
-- An early answer uses up none of the day's plan, even if it's wrong.
-- A `--plan` number above 2^63 - 1 is a wrong command line.
+
+Plans:
+- A `--plan` number that isn't a whole number from 1 to 2^63 - 1 is a wrong command line.
 - A forecast looks no further than 9999-12-31, the last date there is.
-- By rules 10 and 12, a forecast supposes that nothing is answered on a day off. Such days count toward
-  its 365, and it can fall on one, as when the last unmastered question is retired then.
-- All seven weekdays may be rest days, and a period away may be of any length, past or future.
+- Days off count toward a forecast's 365, and it can fall on one, as when the last unmastered question is
+  retired then.
+- With 1,000 questions and 20,000 answers, a forecast that finds no day takes under a second of processor time.
