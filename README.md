@@ -11,7 +11,7 @@ answer, it rests for that level's interval, and is then **due** to be answered a
 - A question starts on level 0, and is due at once.
 - A right answer to a due question raises it one level, up to the top. An early right answer changes nothing.
 - A wrong answer, early or not, drops it to level 0, where it starts a new interval.
-- A neglected question fades, losing a level for every `fade_days` that it's overdue.
+- A neglected question fades, losing a level for every so many days that it's overdue (`fade_days`).
 - From the date that its answer changes, a question starts afresh. From the date it's retired, it's left out.
 
 A question is **mastered** when it's on the instructor's mastery level or higher, even if it's overdue. A topic
@@ -44,8 +44,9 @@ town-limit    signs   0      answer changed
 trailer-load  towing  1      3 days overdue
 ```
 
-"Levels 0-3" counts the topic's questions on each level. Any passes that are too old, or extra on their day,
-are counted on lines under the run.
+"Levels 0-3" counts the topic's questions on each level. Answers and mocks dated after the report's day are
+left out, even failed mocks, and one line says how many. If any passes are too old, or are extra on their day,
+lines under the run say how many.
 
 Without `--on`, the report is for today's local date. The command exits with 0 for any report, with 1 if a
 file is unreadable or invalid, and with 2 for a wrong command line.
@@ -68,7 +69,7 @@ Entries may be in any order, but list one day's answers in the order that they w
 ## Limits that can mislead a school
 - **A mistyped date can't be told from a true one,** whether it's on a mock, an answer, a change, a retirement
   or a period away. A wrong year can hide a failure and open booking, or leave a student with empty plans. The
-  report counts answers and mocks with a later date, but points out no other slip.
+  only warning is the line about answers and mocks with a later date.
 - **A mock has no least size,** so a score of 1 out of 1 is a pass.
 - **A skipped question has to be entered as a wrong choice,** such as "-". An empty choice is refused, and if
   the entry is left out, the question keeps its level.
@@ -160,8 +161,9 @@ These are proved of every report and plan that the library returns. They're stat
 - Each topic that's required or has a question in use is listed once, and its counts and whether it's current
   follow from its questions' levels.
 - Booking is open exactly when every required topic is current and the run is long enough.
-- The run is counted as described, however the mocks are ordered or repeated. Each pass since the latest failure
-  is reported once: as too old if it has expired, and otherwise in the run or as extra on its day.
+- The run is counted as described, from the mocks up to the report's day, however they're ordered or repeated.
+  Each pass since the latest failure is reported once: as too old if it has expired, and otherwise in the run or
+  as extra on its day.
 - The review list has each due question once and nothing else. It goes by lowest level, then most overdue, then
   the course's order.
 - Listing days off or optional topics changes nothing in a report.
